@@ -1,0 +1,67 @@
+// What's compared of a request: its conversation key and its named fields. The rest of core/ works
+// on these, and never sees the user's own types.
+
+import json
+
+// An identifier that's generated anew on each run. Those of different kinds are unrelated, even if
+// they have the same text, as order 1 and user 1 do.
+pub data Id { text: Text, kind: Text = "" }
+
+pub type Value = exact(Text) | id(Id)
+
+pub data Field { name: Text, value: Value }
+
+// Where a value is in a request. A name may repeat, as a header's can, so `occurrence` counts the
+// earlier fields that have it.
+pub type Place = conversation | field(name: Text, occurrence: Size)
+
+pub data Summary { conversation: Value, values: Map<Place, Value> }
+
+// A value that has to be the same on every run.
+pub fn exact(text: Str) -> Value { :exact(text) }
+
+// A value that may be different on each run. An empty text is the lack of an identifier, so it's
+// compared exactly. Otherwise code that forgot to generate one would pass.
+pub fn id(text: Str, kind: Str = "") -> Value {
+  if text.is_empty() { :exact("") } else { :id(Id { text, kind }) }
+}
+
+pub fn field(name: Str, take value: Value) -> Field { Field { name, value } }
+
+// The conversation key is among the values too, so that it's compared as a field is.
+pub fn summarize(take conversation: Value, fields: [Field]) -> Summary {
+  var values = Map<Place, Value>(), occurrences = Map<Text, Size>()
+  values[:conversation] = conversation
+  for each in fields {
+    edit occurrence = occurrences.get_or_insert(each.name, 0)
+    values[:field(each.name, occurrence)] = each.value
+    occurrence += 1
+  }
+
+  Summary { conversation, values }
+}
+
+pub Id is Shown {
+  fn text(self) -> Text {
+    if @kind.is_empty() { "id {json.quote(@text)}" } else { "{@kind} id {json.quote(@text)}" }
+  }
+}
+
+pub Value is Shown {
+  fn text(self) -> Text {
+    match self {
+      :exact(text) => json.quote(text)
+      :id(identifier) => "{identifier}"
+    }
+  }
+}
+
+pub Place is Shown {
+  fn text(self) -> Text {
+    match self {
+      :conversation => "conversation key"
+      :field(name, 0) => name
+      :field(name, occurrence) => "{name}[{occurrence}]"
+    }
+  }
+}
