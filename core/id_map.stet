@@ -1,0 +1,67 @@
+// Pairs recorded identifiers with fresh ones, one to one.
+
+import ./fields { Id }
+
+pub data Pair { recorded: Id, fresh: Id }
+
+pub type IdMap {
+  pub readonly fresh_for: Map<Id, Id> = Map(),
+  pub readonly recorded_for: Map<Id, Id> = Map(),
+}
+  claim every recorded, fresh in @fresh_for { @recorded_for.get(fresh) == recorded }
+  claim every fresh, recorded in @recorded_for { @fresh_for.get(recorded) == fresh }
+
+pub fn IdMap.new() -> IdMap { IdMap {} }
+
+// Returns a pair that gives one of these two identifiers a different partner, if there is one.
+pub fn IdMap.conflict_with(self, pair: Pair) -> Pair? {
+  claim (result is none) == @allows(pair.recorded, pair.fresh)
+  claim if result is some(other) { @has(other.recorded, other.fresh) and other != pair }
+
+  if @fresh_for.get(pair.recorded) is some(fresh) and fresh != pair.fresh {
+    return Pair { recorded: pair.recorded, fresh }
+  }
+
+  if @recorded_for.get(pair.fresh) is some(recorded) and recorded != pair.recorded {
+    return Pair { recorded, fresh: pair.fresh }
+  }
+
+  none
+}
+
+pub fn IdMap.add(edit self, recorded: Id, fresh: Id) {
+  proved require @allows(recorded, fresh)
+
+  claim @fresh_for.get(recorded) == fresh
+  claim every other: Id {
+    other == recorded or @fresh_for.get(other) == (old @fresh_for).get(other)
+  }
+
+  @fresh_for[recorded] = fresh
+  @recorded_for[fresh] = recorded
+}
+
+pub fn IdMap.add_all(edit self, other: IdMap) {
+  proved require @allows_all(other)
+
+  claim every id: Id {
+    @fresh_for.get(id) == (other.fresh_for.get(id) else (old @fresh_for).get(id))
+  }
+
+  for recorded, fresh in other.fresh_for { @add(recorded, fresh) }
+}
+
+pub spec fn IdMap.has(self, recorded: Id, fresh: Id) -> Bool { @fresh_for.get(recorded) == fresh }
+
+// Whether the two are partners already, or neither has one.
+pub spec fn IdMap.allows(self, recorded: Id, fresh: Id) -> Bool {
+  @has(recorded, fresh) or (not @fresh_for.has(recorded) and not @recorded_for.has(fresh))
+}
+
+pub spec fn IdMap.allows_all(self, other: IdMap) -> Bool {
+  every recorded, fresh in other.fresh_for { @allows(recorded, fresh) }
+}
+
+pub spec fn IdMap.has_all(self, other: IdMap) -> Bool {
+  every recorded, fresh in other.fresh_for { @has(recorded, fresh) }
+}
