@@ -1,0 +1,54 @@
+import ./fields { Id, exact, field, id, summarize }
+
+fn request(values: [(Str, Value)]) -> Summary {
+  summarize(exact("key"), values.map(((name, value)) => field(name, value)))
+}
+
+fn differences(recorded: Summary, actual: Summary, known: IdMap = IdMap.new()) -> List<Text> {
+  compare(recorded, actual, known).differences.map(difference => "{difference}")
+}
+
+test "changed, missing and extra fields are all listed" {
+  recorded = request([("item", exact("tea")), ("size", exact("big")), ("note", exact(""))])
+  actual = request([("milk", exact("oat")), ("size", exact("big")), ("item", exact("jam"))])
+  expect differences(recorded, actual) == [
+    `item: recorded "tea", got "jam"`,
+    `note: recorded "", got nothing`,
+    `milk: recorded nothing, got "oat"`,
+  ]
+}
+
+test "the conversation key is compared too" {
+  expect differences(summarize(exact("ann"), []), summarize(exact("bo"), []))
+    == [`conversation key: recorded "ann", got "bo"`]
+}
+
+test "a new identifier matches, and is paired" {
+  comparison = compare(request([("order", id("a"))]), request([("order", id("x"))]), IdMap.new())
+  expect comparison.differences.is_empty()
+  expect comparison.pairs.fresh_for.get(Id { text: "a" }) == Id { text: "x" }
+}
+
+test "a known identifier has to keep its partner" {
+  var known = IdMap.new()
+  known.add(Id { text: "a" }, Id { text: "x" })
+  recorded = request([("order", id("a"))])
+  expect differences(recorded, request([("order", id("x"))]), known).is_empty()
+  expect differences(recorded, request([("order", id("a"))]), known)
+    == [`order: recorded id "a", got id "a", but recorded id "a" is id "x" in this replay`]
+}
+
+test "identifiers are paired one to one within a request" {
+  same = request([("from", id("a")), ("to", id("a"))])
+  apart = request([("from", id("x")), ("to", id("y"))])
+  expect differences(same, apart)
+    == [`to: recorded id "a", got id "y", but recorded id "a" is id "x" in this replay`]
+
+  expect differences(apart, same)
+    == [`to: recorded id "y", got id "a", but recorded id "x" is id "a" in this replay`]
+}
+
+test "an identifier only matches another of its kind" {
+  actual = each(exact("a"), id(""), id("a", "user"))
+  expect differences(request([("order", id("a"))]), request([("order", actual)])).size == 1
+}
