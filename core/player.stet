@@ -1,0 +1,93 @@
+// Chooses the step that answers a request, and remembers the identifiers that it paired.
+
+import ./comparison { Comparison, compare, is_same_request }
+import ./fields { Summary, Value }
+import ./id_map { IdMap }
+import ./script { Script, Step }
+
+pub type Player { pub readonly script: Script, pub readonly ids: IdMap }
+
+data Match { position: Size, pairs: IdMap }
+
+pub fn Player.new(take steps: List<Step>) -> Player {
+  claim identical(result.script.steps, old steps) and result.ids.fresh_for.is_empty()
+  claim every at in 0..result.script.steps.size { not result.script.is_used(at) }
+
+  Player { script: Script.new(steps), ids: IdMap.new() }
+}
+
+// Uses the step that answers this request and returns its position, if there is one.
+pub fn Player.play(edit self, request: Summary) -> Size? {
+  claim identical(@script.steps, old @script.steps)
+  claim @ids.has_all(old @ids)
+  claim if result is none { identical(self, old self) }
+  claim if result is some(position) {
+    (old @script).is_ready(position)
+      and is_same_request(@script.steps[position].request, request, @ids)
+  }
+
+  claim every at in 0..@script.steps.size {
+    @script.is_used(at) == (result == at or (old @script).is_used(at))
+  }
+
+  found = try @find(request)
+  @script.mark_used(found.position)
+  @ids.add_all(found.pairs)
+  found.position
+}
+
+pub fn Player.compare_with(self, position: Size, request: Summary) -> Comparison {
+  require position < @script.steps.size
+
+  compare(@script.steps[position].request, request, @ids)
+}
+
+// Returns the key that this one had in the recording, or none if it's an identifier that's new.
+pub fn Player.recorded_key(self, key: Value) -> Value? {
+  match key {
+    :exact(_) => key
+    :id(fresh) => :id(try @ids.recorded_for.get(fresh))
+  }
+}
+
+fn Player.find(self, request: Summary) -> Match? {
+  claim if result is some(found) { @is_match(found, request) }
+
+  key = @recorded_key(request.conversation) else return @find_opening(request)
+
+  // The next step goes before a repeat, or a poll that was recorded as "pending" and then as "done"
+  // would stay pending forever.
+  if @script.next_in(key) is some(next) and @try_step(next, request) is some(found) { return found }
+  @try_step(try @script.repeat_in(key), request)
+}
+
+// A new key could stand for any recorded one, so it gets the first conversation that matches.
+fn Player.find_opening(self, request: Summary) -> Match? {
+  claim if result is some(found) { @is_match(found, request) }
+
+  for at, step in @script.steps {
+    if step.request.conversation is :id(key)
+        and not @ids.fresh_for.has(key)
+        and @script.next_in(step.request.conversation) == at
+        and @try_step(at, request) is some(found) {
+      return found
+    }
+  }
+
+  none
+}
+
+fn Player.try_step(self, position: Size, request: Summary) -> Match? {
+  proved require @script.is_ready(position)
+
+  claim if result is some(found) { @is_match(found, request) }
+
+  Comparison { differences, pairs } = @compare_with(position, request)
+  if differences.is_empty() { Match { position, pairs } } else { none }
+}
+
+spec fn Player.is_match(self, found: Match, request: Summary) -> Bool {
+  @script.is_ready(found.position)
+    and @ids.allows_all(found.pairs)
+    and is_same_request(@script.steps[found.position].request, request, found.pairs)
+}
