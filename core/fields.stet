@@ -65,3 +65,9 @@ pub Place is Shown {
     }
   }
 }
+
+pub Summary is Shown {
+  fn text(self) -> Text {
+    "({@values.map((place, value) => "{place}: {value}").join(", ")})"
+  }
+}

@@ -1,0 +1,62 @@
+import ./fields { exact, field, summarize }
+import ./script { Step }
+
+fn request(key: Str, item: Str, size: Str) -> Summary {
+  summarize(exact(key), [field("item", exact(item)), field("size", exact(size))])
+}
+
+fn player_of(requests: [Summary]) -> Player {
+  Player.new(requests.map(recorded => Step { request: recorded, is_repeatable: false }))
+}
+
+fn closest(player: Player, missed: Summary) -> (Size, Standing)? {
+  explain(player, missed).closest.map(found => (found.position, found.standing))
+}
+
+test "a miss shows the entry with the fewest differences" {
+  player = player_of([request("ann", "jam", "small"), request("bo", "tea", "big")])
+  expect "{explain(player, request("bo", "tea", "small"))}" == """
+    no recorded reply for (conversation key: "bo", item: "tea", size: "small")
+      closest is entries[1] (conversation key: "bo", item: "tea", size: "big")
+      size: recorded "big", got "small"
+    """
+}
+
+test "a request that's too early is told what comes first" {
+  player = player_of([request("ann", "jam", "big"), request("ann", "tea", "big")])
+  expect "{explain(player, request("ann", "tea", "big"))}" == """
+    no recorded reply for (conversation key: "ann", item: "tea", size: "big")
+      closest is entries[1] (conversation key: "ann", item: "tea", size: "big")
+      it's too early for that entry: entries[0] comes first
+    """
+}
+
+test "a request that's sent twice is told that its entry is used" {
+  tea = request("ann", "tea", "big")
+  var player = player_of([tea, request("ann", "jam", "big")])
+  expect player.play(tea) == 0
+  expect "{explain(player, tea)}".ends_with("\n  that entry has been used, and can't be used again")
+}
+
+test "a tie goes to the request's own conversation" {
+  player = player_of([request("bo", "tea", "big"), request("ann", "jam", "big")])
+  expect closest(player, request("ann", "tea", "big")) == (1, :next)
+}
+
+test "a tie within a conversation goes to its next entry" {
+  jam = request("ann", "jam", "big")
+  var player = player_of([jam, jam, jam])
+  expect player.play(jam) == 0
+  expect closest(player, request("ann", "tea", "big")) == (1, :next)
+}
+
+test "an entry that can still be repeated isn't called used up" {
+  jam = request("ann", "jam", "big")
+  var player = Player.new([Step { request: jam, is_repeatable: true }])
+  expect player.play(jam) == 0
+  expect closest(player, request("ann", "tea", "big")) == (0, :repeatable)
+}
+
+test "an empty recording has no closest entry" {
+  expect "{explain(player_of([]), request("ann", "", ""))}".ends_with("\n  the recording is empty")
+}
