@@ -4,6 +4,26 @@
 pub module
 
 import json { Json }
+import ./core/comparison
+import ./core/fields
+import ./core/id_map
+import ./core/miss
+import ./core/player { Player }
+import ./core/script { Step }
+
+// What a request is compared by.
+pub type Field = fields.Field
+pub type Value = fields.Value
+pub type Id = fields.Id
+
+// What a refused request fails with, and its parts.
+pub type Miss = miss.Miss
+pub type Closest = miss.Closest
+pub type Standing = miss.Standing
+pub type Difference = comparison.Difference
+pub type Pair = id_map.Pair
+pub type Place = fields.Place
+pub type Summary = fields.Summary
 
 // One request and the reply that it got.
 pub data Entry<Request: Owned, Reply: Owned> {
@@ -28,4 +48,45 @@ pub fn Recording.add(
   is_repeatable: Bool = false,
 ) {
   @entries.push(Entry { request, reply, is_repeatable })
+}
+
+// One field of a request. Their order only matters among those that have the same name.
+pub fn field(name: Str, take value: Value) -> Field { fields.field(name, value) }
+
+// A value that has to be the same on every run.
+pub fn exact(text: Str) -> Value { fields.exact(text) }
+
+// An identifier, which may be different on each run. Give a kind to those that are numbered
+// separately, so that order 1 isn't taken for user 1. An empty text is compared exactly.
+pub fn id(text: Str, kind: Str = "") -> Value { fields.id(text, kind) }
+
+// One run through a recording.
+pub type Replay<Request: Owned, Reply: Owned + Copy> {
+  pub readonly recording: Recording<Request, Reply>,
+  fields_of: fn(Request) -> List<Field>,
+  conversation_of: fn(Request) -> Value,
+  player: Player,
+}
+
+// `fields_of` returns the parts of a request that are compared. Requests for which
+// `conversation_of` returns the same key have to arrive in their recorded order.
+pub fn Replay.new(
+  take recording: Recording<Request, Reply>,
+  take fields_of: fn(Request) -> List<Field>,
+  take conversation_of: fn(Request) -> Value,
+) -> Replay<Request, Reply> {
+  steps = recording.entries.map(entry => Step {
+    request: fields.summarize(conversation_of(entry.request), fields_of(entry.request)),
+    is_repeatable: entry.is_repeatable,
+  })
+
+  Replay { recording, fields_of, conversation_of, player: Player.new(steps) }
+}
+
+// Returns the recorded reply to this request. A refused request uses no entry and pairs no
+// identifiers, so the replay can go on.
+pub fn Replay.answer(edit self, request: Request) -> Reply fails Miss {
+  summary = fields.summarize(@conversation_of(request), @fields_of(request))
+  position = @player.play(summary) else fail miss.explain(@player, summary)
+  @recording.entries[position].reply
 }
