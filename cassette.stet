@@ -7,6 +7,7 @@ import json { Json }
 import ./core/comparison
 import ./core/fields
 import ./core/id_map
+import ./core/id_swap
 import ./core/miss
 import ./core/player { Player }
 import ./core/script { Step }
@@ -15,6 +16,9 @@ import ./core/script { Step }
 pub type Field = fields.Field
 pub type Value = fields.Value
 pub type Id = fields.Id
+
+// What gives a reply its fresh identifiers.
+pub type IdSwap = id_swap.IdSwap
 
 // What a refused request fails with, and its parts.
 pub type Miss = miss.Miss
@@ -65,28 +69,36 @@ pub type Replay<Request: Owned, Reply: Owned + Copy> {
   pub readonly recording: Recording<Request, Reply>,
   fields_of: fn(Request) -> List<Field>,
   conversation_of: fn(Request) -> Value,
+  swap_ids: fn(edit Reply, edit IdSwap),
   player: Player,
 }
 
 // `fields_of` returns the parts of a request that are compared. Requests for which
-// `conversation_of` returns the same key have to arrive in their recorded order.
+// `conversation_of` returns the same key have to arrive in their recorded order. `swap_ids` passes
+// each identifier in a recorded reply through the IdSwap, once, and stores the result in its place.
 pub fn Replay.new(
   take recording: Recording<Request, Reply>,
   take fields_of: fn(Request) -> List<Field>,
   take conversation_of: fn(Request) -> Value,
+  take swap_ids: fn(edit Reply, edit IdSwap),
 ) -> Replay<Request, Reply> {
   steps = recording.entries.map(entry => Step {
     request: fields.summarize(conversation_of(entry.request), fields_of(entry.request)),
     is_repeatable: entry.is_repeatable,
+    reply_ids: id_swap.ids_in(entry.reply, swap_ids),
   })
 
-  Replay { recording, fields_of, conversation_of, player: Player.new(steps) }
+  Replay { recording, fields_of, conversation_of, swap_ids, player: Player.new(steps) }
 }
 
-// Returns the recorded reply to this request. A refused request uses no entry and pairs no
-// identifiers, so the replay can go on.
+// Returns the recorded reply to this request, with fresh identifiers. A refused request uses no
+// entry and pairs no identifiers, so the replay can go on.
 pub fn Replay.answer(edit self, request: Request) -> Reply fails Miss {
   summary = fields.summarize(@conversation_of(request), @fields_of(request))
   position = @player.play(summary) else fail miss.explain(@player, summary)
-  @recording.entries[position].reply
+
+  var reply = @recording.entries[position].reply
+  var swap = id_swap.for_reply(@player.script.steps[position].reply_ids, @player.ids)
+  @swap_ids(edit reply, edit swap)
+  reply
 }

@@ -27,10 +27,15 @@ fn call_fields(call: Call) -> List<Field> {
 
 fn call_conversation(call: Call) -> Value { exact(call.customer) }
 
+// A reply is a status, which a space and an order's id may follow.
+fn swap_order(edit reply: Text, edit ids: IdSwap) {
+  if reply.cut(' ') is (status, some(order)) { reply = "{status} {ids.fresh(order)}" }
+}
+
 fn replay_of(entries: [(Call, Str)]) -> Replay<Call, Text> {
   var recording = Recording<Call, Text>.new()
   for (request, reply) in entries { recording.add(request, reply) }
-  Replay.new(recording, call_fields, call_conversation)
+  Replay.new(recording, call_fields, call_conversation, swap_order)
 }
 
 fn ann(action: Str, order: Str = "") -> Call { Call { customer: "ann", action, order } }
@@ -61,8 +66,46 @@ test "a miss leads to the closest entry, and the replay goes on" {
 test "a repeatable entry answers again" {
   var recording = Recording<Call, Text>.new()
   recording.add(ann("ping"), "pong", is_repeatable: true)
-  var replay = Replay.new(recording, call_fields, call_conversation)
+  var replay = Replay.new(recording, call_fields, call_conversation, swap_order)
   for _ in 0..3 { expect replay.answer(ann("ping")) == "pong" }
+}
+
+test "a fresh identifier is carried into its reply, and into later ones" {
+  var replay = replay_of([(ann("buy", "a"), "bought a"), (bo("newest"), "newest a")])
+  expect replay.answer(ann("buy", "x")) == "bought x"
+  expect replay.answer(bo("newest")) == "newest x"
+  expect replay.recording.entries[0].reply == "bought a"
+}
+
+test "an identifier that the service made up has to come back unchanged" {
+  var replay = replay_of([(ann("create"), "created s"), (ann("pay", "s"), "paid s")])
+  expect replay.answer(ann("create")) == "created s"
+  expect replay.answer(ann("pay", "x")) fails Miss { .. }
+  expect replay.answer(ann("pay", "s")) == "paid s"
+}
+
+test "an identifier that went out unchanged can't get a fresh one later" {
+  var replay = replay_of([(ann("buy", "a"), "bought a"), (bo("newest"), "newest a")])
+  expect replay.answer(bo("newest")) == "newest a"
+  expect "{miss_of(edit replay, ann("buy", "x"))}".ends_with(
+    `order: recorded id "a", got id "x", but recorded id "a" is id "a" in this replay`
+  )
+}
+
+test "a reply is refused if two of its replay's identifiers would look alike" {
+  var replay = replay_of([(ann("buy", "1"), "bought 1"), (ann("create"), "created 2")])
+  expect replay.answer(ann("buy", "2")) == "bought 2"
+  expect "{miss_of(edit replay, ann("create"))}".ends_with(
+    `reply: recorded id "2", which would go out unchanged, but recorded id "1" is id "2" in this replay`
+  )
+}
+
+test "each repeat of an entry has to bring the same identifier" {
+  var recording = Recording<Call, Text>.new()
+  recording.add(ann("poll", "a"), "pending a", is_repeatable: true)
+  var replay = Replay.new(recording, call_fields, call_conversation, swap_order)
+  for _ in 0..2 { expect replay.answer(ann("poll", "x")) == "pending x" }
+  expect replay.answer(ann("poll", "y")) fails Miss { .. }
 }
 
 fn miss_of(edit replay: Replay<Call, Text>, request: Call) -> Miss {

@@ -1,6 +1,6 @@
 // Decides whether a request is the one that was recorded, and says how it differs if it isn't.
 
-import ./fields { Place, Summary, Value }
+import ./fields { Id, Place, Summary, Value }
 import ./id_map { IdMap, Pair }
 
 // `recorded` or `actual` is none if that request has nothing in this place. If both are
@@ -71,6 +71,28 @@ fn compare_values(
   if actual == recorded { none } else { Difference { place, recorded, actual } }
 }
 
+// A reply's identifier that has no partner yet goes out unchanged, so this pairs it with itself.
+// That's a difference if it's already the fresh one of another, as the two would look alike.
+pub fn pair_reply_ids(reply_ids: [Id], known: IdMap, edit pairs: IdMap) -> Difference? {
+  proved require known.allows_all(pairs)
+
+  claim known.allows_all(pairs) and pairs.has_all(old pairs)
+  claim if result is none {
+    every id in reply_ids { known.fresh_for.has(id) or pairs.fresh_for.has(id) }
+  }
+
+  for id in reply_ids {
+    if known.fresh_for.has(id) or pairs.fresh_for.has(id) { continue }
+
+    unchanged = Value.id(id)
+    if compare_values(:reply, unchanged, unchanged, known, edit pairs) is some(found) {
+      return found
+    }
+  }
+
+  none
+}
+
 // Whether `actual` is `recorded` with each identifier replaced by its fresh one.
 pub spec fn is_same_request(recorded: Summary, actual: Summary, ids: IdMap) -> Bool {
   (every place, value in recorded.values {
@@ -87,7 +109,13 @@ pub spec fn is_same_value(recorded: Value, actual: Value, ids: IdMap) -> Bool {
 
 pub Difference is Shown {
   fn text(self) -> Text {
-    values = "{@place}: recorded {describe(@recorded)}, got {describe(@actual)}"
+    outcome = if @place is :reply {
+      "which would go out unchanged"
+    } else {
+      "got {describe(@actual)}"
+    }
+
+    values = "{@place}: recorded {describe(@recorded)}, {outcome}"
     conflict = @conflict else return values
     "{values}, but recorded {conflict.recorded} is {conflict.fresh} in this replay"
   }

@@ -11,9 +11,9 @@ pub type Value = exact(Text) | id(Id)
 
 pub data Field { name: Text, value: Value }
 
-// Where a value is in a request. A name may repeat, as a header's can, so `occurrence` counts the
+// Where a value is in an entry. A name may repeat, as a header's can, so `occurrence` counts the
 // earlier fields that have it.
-pub type Place = conversation | field(name: Text, occurrence: Size)
+pub type Place = conversation | field(name: Text, occurrence: Size) | reply
 
 pub data Summary { conversation: Value, values: Map<Place, Value> }
 
@@ -62,6 +62,7 @@ pub Place is Shown {
       :conversation => "conversation key"
       :field(name, 0) => name
       :field(name, occurrence) => "{name}[{occurrence}]"
+      :reply => "reply"
     }
   }
 }

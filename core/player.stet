@@ -1,6 +1,6 @@
 // Chooses the step that answers a request, and remembers the identifiers that it paired.
 
-import ./comparison { Comparison, compare, is_same_request }
+import ./comparison { Comparison, compare, is_same_request, pair_reply_ids }
 import ./fields { Summary, Value }
 import ./id_map { IdMap }
 import ./script { Script, Step }
@@ -24,6 +24,7 @@ pub fn Player.play(edit self, request: Summary) -> Size? {
   claim if result is some(position) {
     (old @script).is_ready(position)
       and is_same_request(@script.steps[position].request, request, @ids)
+      and every id in @script.steps[position].reply_ids { @ids.fresh_for.has(id) }
   }
 
   claim every at in 0..@script.steps.size {
@@ -39,7 +40,14 @@ pub fn Player.play(edit self, request: Summary) -> Size? {
 pub fn Player.compare_with(self, position: Size, request: Summary) -> Comparison {
   require position < @script.steps.size
 
-  compare(@script.steps[position].request, request, @ids)
+  step = @script.steps[position]
+  var found = compare(step.request, request, @ids)
+  if found.differences.is_empty()
+      and pair_reply_ids(step.reply_ids, @ids, edit found.pairs) is some(difference) {
+    found.differences.push(difference)
+  }
+
+  found
 }
 
 // Returns the key that this one had in the recording, or none if it's an identifier that's new.
@@ -90,4 +98,7 @@ spec fn Player.is_match(self, found: Match, request: Summary) -> Bool {
   @script.is_ready(found.position)
     and @ids.allows_all(found.pairs)
     and is_same_request(@script.steps[found.position].request, request, found.pairs)
+    and every id in @script.steps[found.position].reply_ids {
+      @ids.fresh_for.has(id) or found.pairs.fresh_for.has(id)
+    }
 }

@@ -1,9 +1,9 @@
 // Keeps track of whose turn it is in each conversation. It doesn't look at incoming requests.
 
-import ./fields { Summary, Value }
+import ./fields { Id, Summary, Value }
 
 // What a replay needs to know about one entry of the recording.
-pub data Step { request: Summary, is_repeatable: Bool }
+pub data Step { request: Summary, is_repeatable: Bool, reply_ids: List<Id> = [] }
 
 // A step is known by its position in the recording, and a conversation by its recorded key.
 pub type Script {
