@@ -7,6 +7,7 @@ import json { Json }
 import ./core/comparison
 import ./core/fields
 import ./core/id_map
+import ./core/id_search { IdSearch }
 import ./core/id_swap
 import ./core/miss
 import ./core/player { Player }
@@ -70,6 +71,7 @@ pub type Replay<Request: Owned, Reply: Owned + Copy> {
   fields_of: fn(Request) -> List<Field>,
   conversation_of: fn(Request) -> Value,
   swap_ids: fn(edit Reply, edit IdSwap),
+  search: Frozen<IdSearch>,
   player: Player,
 }
 
@@ -82,13 +84,18 @@ pub fn Replay.new(
   take conversation_of: fn(Request) -> Value,
   take swap_ids: fn(edit Reply, edit IdSwap),
 ) -> Replay<Request, Reply> {
-  steps = recording.entries.map(entry => Step {
+  var steps = recording.entries.map(entry => Step {
     request: fields.summarize(conversation_of(entry.request), fields_of(entry.request)),
     is_repeatable: entry.is_repeatable,
-    reply_ids: id_swap.ids_in(entry.reply, swap_ids),
   })
 
-  Replay { recording, fields_of, conversation_of, swap_ids, player: Player.new(steps) }
+  // A reply may hold an identifier from any request, even a later one.
+  search = Frozen.of(IdSearch.new(steps.flat_map(step => step.request.ids())))
+  for at, entry in recording.entries {
+    steps[at].reply_ids = id_swap.ids_in(entry.reply, swap_ids, search)
+  }
+
+  Replay { recording, fields_of, conversation_of, swap_ids, search, player: Player.new(steps) }
 }
 
 // Returns the recorded reply to this request, with fresh identifiers. A refused request uses no
@@ -98,7 +105,7 @@ pub fn Replay.answer(edit self, request: Request) -> Reply fails Miss {
   position = @player.play(summary) else fail miss.explain(@player, summary)
 
   var reply = @recording.entries[position].reply
-  var swap = id_swap.for_reply(@player.script.steps[position].reply_ids, @player.ids)
+  var swap = id_swap.for_reply(@player.script.steps[position].reply_ids, @player.ids, @search)
   @swap_ids(edit reply, edit swap)
   reply
 }

@@ -108,6 +108,20 @@ test "each repeat of an entry has to bring the same identifier" {
   expect replay.answer(ann("poll", "y")) fails Miss { .. }
 }
 
+fn swap_anywhere(edit reply: Text, edit ids: IdSwap) { reply = ids.fresh_within(reply) }
+
+test "identifiers are swapped inside a text, even when they trade places" {
+  var recording = Recording<Call, Text>.new()
+  recording.add(ann("buy", "k1"), "/orders/k1")
+  recording.add(ann("buy", "k2"), "/orders/k2?after=k1&receipt=r7&shelf=k12")
+  recording.add(ann("print", "r7"), "printed r7")
+  var replay = Replay.new(recording, call_fields, call_conversation, swap_anywhere)
+  expect replay.answer(ann("buy", "k2")) == "/orders/k2"
+  expect replay.answer(ann("buy", "k1")) == "/orders/k1?after=k2&receipt=r7&shelf=k12"
+  expect replay.answer(ann("print", "r8")) fails Miss { .. }
+  expect replay.answer(ann("print", "r7")) == "printed r7"
+}
+
 fn miss_of(edit replay: Replay<Call, Text>, request: Call) -> Miss {
   reply = replay.answer(request) catch refusal { return refusal }
   panic("expected a miss, but got {reply}")

@@ -41,6 +41,10 @@ pub fn summarize(take conversation: Value, fields: [Field]) -> Summary {
   Summary { conversation, values }
 }
 
+pub fn Summary.ids(self) -> List<Id> {
+  @values.filter_map((_, value) => if value is :id(found) { copy found } else { none })
+}
+
 pub Id is Shown {
   fn text(self) -> Text {
     if @kind.is_empty() { "id {json.quote(@text)}" } else { "{@kind} id {json.quote(@text)}" }

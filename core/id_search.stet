@@ -1,0 +1,60 @@
+// Finds a recording's identifiers inside a longer text, such as a URL or a body.
+
+import ./fields { Id }
+
+pub type IdSearch { kinds: Map<Text, Words> }
+
+// The identifiers of one kind. They're usually all of one or two sizes, so a search looks up just
+// those at each place.
+type Words { texts: Set<Text> = Set(), sizes_descending: List<Size> = [] }
+
+pub fn IdSearch.new(ids: [Id]) -> IdSearch {
+  var kinds = Map<Text, Words>()
+  for id in ids {
+    if id.text.is_empty() { continue }  // It would be found everywhere.
+
+    edit words = kinds.get_or_insert(id.kind, Words {})
+    words.texts.add(id.text)
+    words.sizes_descending.push_unique(id.text.size)
+  }
+
+  for _, edit words in kinds { words.sizes_descending.sort_by(size => -size) }
+
+  IdSearch { kinds }
+}
+
+// Replaces each identifier of this kind, unless that would split a run of ASCII letters and digits.
+// The longest wins where several start together. What's put in is never searched, so identifiers
+// can trade places.
+pub fn IdSearch.replace_all(self, text: Str, kind: Str, replacement: fn(Str) -> Text) -> Text {
+  words = @kinds.get(kind) else return text
+
+  var output = "", copied: Size = 0
+  for at in 0..text.size {
+    if at >= copied and words.longest_at(text, at) is some(found) {
+      output.add(text[copied..at])
+      output.add(replacement(found))
+      copied = at + found.size
+    }
+  }
+
+  output.add(text[copied..])
+  output
+}
+
+fn Words.longest_at(self, text: Str, start: Size) -> Str? {
+  if is_inside_word(text, start) { return none }
+
+  for size in @sizes_descending {
+    candidate = text.slice(start, start + size) else continue
+    if not is_inside_word(text, start + size) and @texts.has(candidate) { return candidate }
+  }
+
+  none
+}
+
+fn is_inside_word(text: Str, at: Int) -> Bool {
+  0 < at < text.size and is_word_byte(text[at - 1]) and is_word_byte(text[at])
+}
+
+fn is_word_byte(byte: u8) -> Bool { byte.is_letter() or byte.is_digit() }
