@@ -11,6 +11,7 @@ import ./core/id_search { IdSearch }
 import ./core/id_swap
 import ./core/miss
 import ./core/player { Player }
+import ./core/report
 import ./core/script { Step }
 
 // What a request is compared by.
@@ -29,6 +30,10 @@ pub type Difference = comparison.Difference
 pub type Pair = id_map.Pair
 pub type Place = fields.Place
 pub type Summary = fields.Summary
+
+// What a replay ends with.
+pub type Report = report.Report
+pub type Unused = report.Unused
 
 // One request and the reply that it got.
 pub data Entry<Request: Owned, Reply: Owned> {
@@ -73,6 +78,7 @@ pub type Replay<Request: Owned, Reply: Owned + Copy> {
   swap_ids: fn(edit Reply, edit IdSwap),
   search: Frozen<IdSearch>,
   player: Player,
+  misses: List<Miss> = [],
 }
 
 // `fields_of` returns the parts of a request that are compared. Requests for which
@@ -102,10 +108,25 @@ pub fn Replay.new(
 // entry and pairs no identifiers, so the replay can go on.
 pub fn Replay.answer(edit self, request: Request) -> Reply fails Miss {
   summary = fields.summarize(@conversation_of(request), @fields_of(request))
-  position = @player.play(summary) else fail miss.explain(@player, summary)
+  position = @player.play(summary) else {
+    refusal = miss.explain(@player, summary)
+    @misses.push(refusal)
+    fail refusal
+  }
 
   var reply = @recording.entries[position].reply
   var swap = id_swap.for_reply(@player.script.steps[position].reply_ids, @player.ids, @search)
   @swap_ids(edit reply, edit swap)
   reply
+}
+
+// Lists the entries that haven't been used so far, and the requests that were refused.
+pub fn Replay.report(self) -> Report {
+  Report { unused: report.unused_steps(@player.script), misses: @misses }
+}
+
+// Fails with the report, unless every entry was used and no request was refused.
+pub fn Replay.finish(self) fails Report {
+  outcome = @report()
+  if not outcome.is_clean() { fail outcome }
 }

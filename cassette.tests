@@ -122,6 +122,36 @@ test "identifiers are swapped inside a text, even when they trade places" {
   expect replay.answer(ann("print", "r7")) == "printed r7"
 }
 
+test "the report lists unused entries and refused requests" {
+  var replay = replay_of([(ann("buy"), "ok"), (bo("buy", "b"), "ok b"), (ann("pay"), "ok")])
+  _ = replay.answer(ann("buy"))
+  _ = miss_of(edit replay, ann("sell"))
+  expect "{replay.report()}" == """
+    2 unused entries, 1 refused request
+    unused: entries[1] (conversation key: "bo", action: "buy", order: id "b")
+    unused: entries[2] (conversation key: "ann", action: "pay", order: "")
+    no recorded reply for (conversation key: "ann", action: "sell", order: "")
+      closest is entries[2] (conversation key: "ann", action: "pay", order: "")
+      action: recorded "pay", got "sell"
+    """
+}
+
+test "a replay can't finish until even its repeatable entries are used" {
+  var recording = Recording<Call, Text>.new()
+  recording.add(ann("ping"), "pong", is_repeatable: true)
+  var replay = Replay.new(recording, call_fields, call_conversation, swap_order)
+  expect replay.finish() fails Report { unused: [Unused { position: 0, .. }], misses: [] }
+  _ = replay.answer(ann("ping"))
+  expect replay.finish() succeeds
+}
+
+test "a miss that was caught still fails the finish" {
+  var replay = replay_of([])
+  expect replay.finish() succeeds
+  _ = miss_of(edit replay, ann("buy"))
+  expect replay.finish() fails Report { unused: [], misses: [_] }
+}
+
 fn miss_of(edit replay: Replay<Call, Text>, request: Call) -> Miss {
   reply = replay.answer(request) catch refusal { return refusal }
   panic("expected a miss, but got {reply}")
