@@ -152,6 +152,11 @@ test "a miss that was caught still fails the finish" {
   expect replay.finish() fails Report { unused: [], misses: [_] }
 }
 
+test "an empty identifier in a reply stays empty" {
+  var replay = replay_of([(ann("buy"), "refused ")])
+  expect replay.answer(ann("buy")) == "refused "
+}
+
 fn miss_of(edit replay: Replay<Call, Text>, request: Call) -> Miss {
   reply = replay.answer(request) catch refusal { return refusal }
   panic("expected a miss, but got {reply}")
