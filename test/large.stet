@@ -1,0 +1,67 @@
+// Replays large recordings of several shapes in a built program, and prints how long each takes.
+
+import cassette { Field, IdSwap, Recording, Replay, Value, exact, field, id }
+
+const entry_count = 10_000
+
+data Call { key: Value, item: Text, order: Text }
+
+table Shape           | is_reversed: Bool {
+  one_conversation    | false
+  named_conversations | true
+  alike_sessions      | false
+  distinct_sessions   | true
+}
+
+data WrongReply { shape: Shape, number: Int, reply: Text }
+
+fn call_fields(call: Call) -> List<Field> {
+  [field("item", exact(call.item)), field("order", id(call.order))]
+}
+
+fn call_conversation(call: Call) -> Value { call.key }
+fn swap_ids(edit reply: Text, edit ids: IdSwap) { reply = ids.fresh_within(reply) }
+
+// `run` is part of each identifier, so that the recording and the replay have different ones.
+fn call_for(shape: Shape, number: Int, run: Str) -> Call {
+  key = match shape {
+    :one_conversation => exact("all")
+    :named_conversations => exact("customer {number}")
+    :alike_sessions | :distinct_sessions => id("{run}-session-{number}")
+  }
+
+  item: Text = if shape is :distinct_sessions { "item {number}" } else { "tea" }
+  Call { key, item, order: "{run}-order-{number}" }
+}
+
+fn reply_for(number: Int, run: Str) -> Text { "{number}: see /orders/{run}-order-{number}" }
+
+fn run_shape(shape: Shape) {
+  started = Clock.monotonic()
+  var recording = Recording<Call, Text>.new()
+  for number in 0..entry_count {
+    recording.add(call_for(shape, number, "old"), reply_for(number, "old"))
+  }
+
+  var replay = Replay.new(recording, call_fields, call_conversation, swap_ids)
+  for turn in 0..entry_count {
+    number = if shape.is_reversed { entry_count - 1 - turn } else { turn }
+    reply = replay.answer(call_for(shape, number, "new"))
+    if reply != reply_for(number, "new") { fail WrongReply { shape, number, reply } }
+  }
+
+  replay.finish()
+  finished = Clock.monotonic()
+
+  // A miss looks at every entry.
+  reply = replay.answer(call_for(shape, -1, "new")) catch _ {
+    Console.print("{shape}: {finished - started}, and {Clock.monotonic() - finished} for a miss")
+    return
+  }
+
+  fail WrongReply { shape, number: -1, reply }
+}
+
+fn main() {
+  for shape in Shape.all { run_shape(shape) }
+}
