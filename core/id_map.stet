@@ -1,6 +1,6 @@
 // Pairs recorded identifiers with fresh ones, one to one.
 
-import ./fields { Id }
+import ./fields { Id, Value }
 
 pub data Pair { recorded: Id, fresh: Id }
 
@@ -27,6 +27,14 @@ pub fn IdMap.conflict_with(self, pair: Pair) -> Pair? {
   }
 
   none
+}
+
+// Returns what this value was in the recording, or none if it's an identifier that's new.
+pub fn IdMap.recorded_value(self, value: Value) -> Value? {
+  match value {
+    :exact(_) => value
+    :id(fresh) => :id(try @recorded_for.get(fresh))
+  }
 }
 
 pub fn IdMap.add(edit self, recorded: Id, fresh: Id) {

@@ -3,9 +3,10 @@
 import ./comparison { Comparison, compare, is_same_request, pair_reply_ids }
 import ./fields { Summary, Value }
 import ./id_map { IdMap }
+import ./openings { Openings, is_unclaimed }
 import ./script { Script, Step }
 
-pub type Player { pub readonly script: Script, pub readonly ids: IdMap }
+pub type Player { pub readonly script: Script, pub readonly ids: IdMap, openings: Openings }
 
 data Match { position: Size, pairs: IdMap }
 
@@ -13,14 +14,18 @@ pub fn Player.new(take steps: List<Step>) -> Player {
   claim identical(result.script.steps, old steps) and result.ids.fresh_for.is_empty()
   claim every at in 0..result.script.steps.size { not result.script.is_used(at) }
 
-  Player { script: Script.new(steps), ids: IdMap.new() }
+  script = Script.new(steps)
+  Player { openings: Openings.new(script), script, ids: IdMap.new() }
 }
 
 // Uses the step that answers this request and returns its position, if there is one.
 pub fn Player.play(edit self, request: Summary) -> Size? {
   claim identical(@script.steps, old @script.steps)
   claim @ids.has_all(old @ids)
-  claim if result is none { identical(self, old self) }
+  claim if result is none {
+    identical(@script, old @script) and identical(@ids, old @ids)
+  }
+
   claim if result is some(position) {
     (old @script).is_ready(position)
       and is_same_request(@script.steps[position].request, request, @ids)
@@ -31,7 +36,11 @@ pub fn Player.play(edit self, request: Summary) -> Size? {
     @script.is_used(at) == (result == at or (old @script).is_used(at))
   }
 
-  found = try @find(request)
+  found = try match @ids.recorded_value(request.conversation) {
+    some(key) => @find_in(key, request)
+    none => @find_opening(request)
+  }
+
   @script.mark_used(found.position)
   @ids.add_all(found.pairs)
   found.position
@@ -50,18 +59,8 @@ pub fn Player.compare_with(self, position: Size, request: Summary) -> Comparison
   found
 }
 
-// Returns the key that this one had in the recording, or none if it's an identifier that's new.
-pub fn Player.recorded_key(self, key: Value) -> Value? {
-  match key {
-    :exact(_) => key
-    :id(fresh) => :id(try @ids.recorded_for.get(fresh))
-  }
-}
-
-fn Player.find(self, request: Summary) -> Match? {
+fn Player.find_in(self, key: Value, request: Summary) -> Match? {
   claim if result is some(found) { @is_match(found, request) }
-
-  key = @recorded_key(request.conversation) else return @find_opening(request)
 
   // The next step goes before a repeat, or a poll that was recorded as "pending" and then as "done"
   // would stay pending forever.
@@ -70,16 +69,15 @@ fn Player.find(self, request: Summary) -> Match? {
 }
 
 // A new key could stand for any recorded one, so it gets the first conversation that matches.
-fn Player.find_opening(self, request: Summary) -> Match? {
+fn Player.find_opening(edit self, request: Summary) -> Match? {
+  claim identical(@script, old @script) and identical(@ids, old @ids)
   claim if result is some(found) { @is_match(found, request) }
 
-  for at, step in @script.steps {
-    if step.request.conversation is :id(key)
-        and not @ids.fresh_for.has(key)
-        and @script.next_in(step.request.conversation) == at
-        and @try_step(at, request) is some(found) {
-      return found
-    }
+  clue = @openings.best_clue(request, @ids)
+  @openings.drop_claimed(clue, @script.steps, @ids)
+  for at in reverse @openings.positions(clue) {
+    key = @script.steps[at].request.conversation
+    if is_unclaimed(key, @ids) and @find_in(key, request) is some(found) { return found }
   }
 
   none

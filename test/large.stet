@@ -2,7 +2,7 @@
 
 import cassette { Field, IdSwap, Recording, Replay, Value, exact, field, id }
 
-const entry_count = 10_000
+const entry_count = 100_000
 
 data Call { key: Value, item: Text, order: Text }
 

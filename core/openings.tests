@@ -1,0 +1,36 @@
+import ./fields { Id, exact, field, id, summarize }
+
+fn opening(key: Value, item: Str, user: Str) -> Summary {
+  summarize(key, [field("item", exact(item)), field("user", id(user))])
+}
+
+fn sample_script() -> Script {
+  requests = [
+    opening(id("a"), "tea", "u1"),
+    opening(id("a"), "jam", "u1"),
+    opening(exact("named"), "tea", "u1"),
+    opening(id("b"), "tea", "u2"),
+    opening(id("c"), "jam", "u3"),
+  ]
+
+  Script.new(requests.map(request => Step { request, is_repeatable: false }))
+}
+
+test "a request is narrowed down by its rarest value that's known" {
+  openings = Openings.new(sample_script())
+  var ids = IdMap.new()
+  ids.add(Id { text: "u2" }, Id { text: "v2" })
+  expect openings.positions(openings.best_clue(opening(id("x"), "tea", "v9"), ids)) == [3, 0]
+  expect openings.positions(openings.best_clue(opening(id("x"), "tea", "v2"), ids)) == [3]
+  expect openings.positions(openings.best_clue(opening(id("x"), "egg", "v2"), ids)).is_empty()
+  expect openings.positions(openings.best_clue(summarize(id("x"), []), ids)) == [4, 3, 0]
+}
+
+test "only claimed conversations are dropped" {
+  script = sample_script()
+  var openings = Openings.new(script), ids = IdMap.new()
+  ids.add(Id { text: "a" }, Id { text: "x" })
+  ids.add(Id { text: "c" }, Id { text: "y" })
+  openings.drop_claimed(:anything, script.steps, ids)
+  expect openings.positions(:anything) == [4, 3]
+}
