@@ -18,7 +18,7 @@ pub fn compare(recorded: Summary, actual: Summary, known: IdMap) -> Comparison {
   // There's a difference only if no way of pairing the new identifiers would do.
   claim every ids: IdMap {
     if ids.has_all(known) and is_same_request(recorded, actual, ids) {
-      result.differences.is_empty()
+      result.differences.is_empty() and ids.has_all(result.pairs)
     }
   }
 
@@ -81,7 +81,20 @@ pub fn pair_reply_ids(reply_ids: [Id], known: IdMap, edit pairs: IdMap) -> Diffe
     every id in reply_ids { known.fresh_for.has(id) or pairs.fresh_for.has(id) }
   }
 
-  for id in reply_ids {
+  claim every ids: IdMap {
+    if keeps_new_ids(ids, reply_ids, known, old pairs) { result is none }
+  }
+
+  for done, id in reply_ids {
+    invariant known.allows_all(pairs) and pairs.has_all(old pairs)
+    invariant every other in reply_ids[..done] {
+      known.fresh_for.has(other) or pairs.fresh_for.has(other)
+    }
+
+    invariant every ids: IdMap {
+      if keeps_new_ids(ids, reply_ids, known, old pairs) { ids.has_all(pairs) }
+    }
+
     if known.fresh_for.has(id) or pairs.fresh_for.has(id) { continue }
 
     unchanged = Value.id(id)
@@ -91,6 +104,13 @@ pub fn pair_reply_ids(reply_ids: [Id], known: IdMap, edit pairs: IdMap) -> Diffe
   }
 
   none
+}
+
+// Whether `ids` has all the pairs so far, and pairs the reply's other identifiers with themselves.
+pub spec fn keeps_new_ids(ids: IdMap, reply_ids: [Id], known: IdMap, pairs: IdMap) -> Bool {
+  ids.has_all(known) and ids.has_all(pairs) and every id in reply_ids {
+    ids.has(id, id) or known.fresh_for.has(id) or pairs.fresh_for.has(id)
+  }
 }
 
 // Whether `actual` is `recorded` with each identifier replaced by its fresh one.

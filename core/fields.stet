@@ -15,7 +15,9 @@ pub data Field { name: Text, value: Value }
 // earlier fields that have it.
 pub type Place = conversation | field(name: Text, occurrence: Size) | reply
 
+// The conversation key is among the values too, so that it's compared as a field is.
 pub data Summary { conversation: Value, values: Map<Place, Value> }
+  where values.get(:conversation) == conversation
 
 // A value that has to be the same on every run.
 pub fn exact(text: Str) -> Value { :exact(text) }
@@ -28,7 +30,6 @@ pub fn id(text: Str, kind: Str = "") -> Value {
 
 pub fn field(name: Str, take value: Value) -> Field { Field { name, value } }
 
-// The conversation key is among the values too, so that it's compared as a field is.
 pub fn summarize(take conversation: Value, fields: [Field]) -> Summary {
   var values = Map<Place, Value>(), occurrences = Map<Text, Size>()
   values[:conversation] = conversation

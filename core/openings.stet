@@ -13,18 +13,41 @@ pub type Clue = anything | has(Place, Value)
 pub type Openings { by_clue: Map<Clue, List<Size>> }
 
 pub fn Openings.new(script: Script) -> Openings {
-  var by_clue = Map<Clue, List<Size>>()
-  for at, step in reverse script.steps {
-    key = step.request.conversation
-    if key is not :id(_) or script.first.get(key) != at { continue }
-
-    by_clue.get_or_insert(:anything, []).push(at)
-    for place, value in step.request.values {
-      by_clue.get_or_insert(:has(place, value), []).push(at)
-    }
+  claim every at in 0..script.steps.size {
+    if is_opening(script, at) { result.lists(at, script.steps[at].request) }
   }
 
-  Openings { by_clue }
+  var openings = Openings { by_clue: Map() }
+  for at, step in reverse script.steps {
+    invariant every later in at..script.steps.size {
+      if is_opening(script, later) { openings.lists(later, script.steps[later].request) }
+    }
+
+    key = step.request.conversation
+    if key is :id(_) and script.first.get(key) == at { openings.add(at, step.request) }
+  }
+
+  openings
+}
+
+fn Openings.add(edit self, at: Size, request: Summary) {
+  claim @lists(at, request) and @has_all(old self)
+
+  @add_under(:anything, at)
+  for place, value in request.values {
+    invariant @has_all(old self) and @positions(:anything).has(at)
+    invariant every done, its_value in request.values {
+      _rest.has(done) or @positions(:has(done, its_value)).has(at)
+    }
+
+    @add_under(:has(place, value), at)
+  }
+}
+
+fn Openings.add_under(edit self, clue: Clue, at: Size) {
+  claim @positions(clue).has(at) and @has_all(old self)
+
+  @by_clue.get_or_insert(clue, []).push(at)
 }
 
 // Returns the positions that fit a clue, from the latest to the earliest. Some may be claimed.
@@ -34,6 +57,11 @@ pub fn Openings.positions(self, clue: Clue) -> [Size] {
 
 // Returns the clue from this request that leaves the fewest positions.
 pub fn Openings.best_clue(self, request: Summary, ids: IdMap) -> Clue {
+  claim result is :anything
+    or (result is :has(place, recorded)
+      and request.values.get(place) is some(value)
+      and ids.recorded_value(value) == recorded)
+
   var best = Clue.anything
   for place, value in request.values {
     clue = Clue.has(place, ids.recorded_value(value) else continue)
@@ -46,6 +74,14 @@ pub fn Openings.best_clue(self, request: Summary, ids: IdMap) -> Clue {
 // Forgets the earliest positions for as long as they're claimed, so that a long run of sessions
 // that open alike isn't searched again for each one.
 pub fn Openings.drop_claimed(edit self, clue: Clue, steps: [Step], ids: IdMap) {
+  claim every other: Clue {
+    every at in 0..steps.size {
+      if is_unclaimed(steps[at].request.conversation, ids) and (old self).positions(other).has(at) {
+        @positions(other).has(at)
+      }
+    }
+  }
+
   edit positions = @by_clue.get(clue) else return
   while positions.last() is some(at) and not is_unclaimed(steps[at].request.conversation, ids) {
     _ = positions.pop()
@@ -54,3 +90,23 @@ pub fn Openings.drop_claimed(edit self, clue: Clue, steps: [Step], ids: IdMap) {
 
 // Whether a recorded key is an identifier that has no fresh one yet.
 pub fn is_unclaimed(key: Value, ids: IdMap) -> Bool { key is :id(id) and not ids.fresh_for.has(id) }
+
+pub spec fn is_opening(script: Script, at: Size) -> Bool {
+  at < script.steps.size
+    and script.steps[at].request.conversation is :id(_)
+    and script.first.get(script.steps[at].request.conversation) == at
+}
+
+// Whether a position is listed under every clue that its request fits.
+pub spec fn Openings.lists(self, at: Size, request: Summary) -> Bool {
+  @positions(:anything).has(at)
+    and every place, value in request.values { @positions(:has(place, value)).has(at) }
+}
+
+spec fn Openings.has_all(self, other: Openings) -> Bool {
+  every clue: Clue {
+    every at: Size {
+      if other.positions(clue).has(at) { @positions(clue).has(at) }
+    }
+  }
+}

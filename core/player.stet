@@ -3,10 +3,20 @@
 import ./comparison { Comparison, compare, is_same_request, pair_reply_ids }
 import ./fields { Summary, Value }
 import ./id_map { IdMap }
-import ./openings { Openings, is_unclaimed }
-import ./script { Script, Step }
+import ./openings { Openings, is_opening, is_unclaimed }
+import ./script { Script, Step, is_in }
 
 pub type Player { pub readonly script: Script, pub readonly ids: IdMap, openings: Openings }
+  // A conversation can't begin without claiming its key, and until then it can be looked up.
+  claim every at in 0..@script.steps.size {
+    if is_unclaimed(@script.steps[at].request.conversation, @ids) { not @script.is_used(at) }
+  }
+
+  claim every at in 0..@script.steps.size {
+    if is_opening(@script, at) and is_unclaimed(@script.steps[at].request.conversation, @ids) {
+      @openings.lists(at, @script.steps[at].request)
+    }
+  }
 
 data Match { position: Size, pairs: IdMap }
 
@@ -36,6 +46,13 @@ pub fn Player.play(edit self, request: Summary) -> Size? {
     @script.is_used(at) == (result == at or (old @script).is_used(at))
   }
 
+  // No request is refused if a step could have answered it.
+  claim if result is none {
+    every at in 0..@script.steps.size {
+      not (@script.is_ready(at) and can_answer(@script.steps[at], request, @ids))
+    }
+  }
+
   found = try match @ids.recorded_value(request.conversation) {
     some(key) => @find_in(key, request)
     none => @find_opening(request)
@@ -49,6 +66,10 @@ pub fn Player.play(edit self, request: Summary) -> Size? {
 pub fn Player.compare_with(self, position: Size, request: Summary) -> Comparison {
   require position < @script.steps.size
 
+  claim @ids.allows_all(result.pairs)
+  claim if result.differences.is_empty() { @is_paired(position, request, result.pairs) }
+  claim if can_answer(@script.steps[position], request, @ids) { result.differences.is_empty() }
+
   step = @script.steps[position]
   var found = compare(step.request, request, @ids)
   if found.differences.is_empty()
@@ -61,6 +82,13 @@ pub fn Player.compare_with(self, position: Size, request: Summary) -> Comparison
 
 fn Player.find_in(self, key: Value, request: Summary) -> Match? {
   claim if result is some(found) { @is_match(found, request) }
+  claim if result is none {
+    every at in 0..@script.steps.size {
+      not (is_in(@script.steps, at, key)
+        and @script.is_ready(at)
+        and can_answer(@script.steps[at], request, @ids))
+    }
+  }
 
   // The next step goes before a repeat, or a poll that was recorded as "pending" and then as "done"
   // would stay pending forever.
@@ -70,12 +98,39 @@ fn Player.find_in(self, key: Value, request: Summary) -> Match? {
 
 // A new key could stand for any recorded one, so it gets the first conversation that matches.
 fn Player.find_opening(edit self, request: Summary) -> Match? {
+  proved require @ids.recorded_value(request.conversation) is none
+
   claim identical(@script, old @script) and identical(@ids, old @ids)
   claim if result is some(found) { @is_match(found, request) }
+  claim if result is none {
+    every at in 0..@script.steps.size {
+      not (@script.is_ready(at) and can_answer(@script.steps[at], request, @ids))
+    }
+  }
 
   clue = @openings.best_clue(request, @ids)
   @openings.drop_claimed(clue, @script.steps, @ids)
-  for at in reverse @openings.positions(clue) {
+
+  // A step that could answer is an unclaimed opening, and the clue doesn't rule it out.
+  prove every at in 0..@script.steps.size {
+    if @script.is_ready(at) and can_answer(@script.steps[at], request, @ids) {
+      is_unclaimed(@script.steps[at].request.conversation, @ids)
+        and @openings.positions(clue).has(at)
+    }
+  } by {
+    if @script.is_ready(at) and can_answer(@script.steps[at], request, @ids) {
+      known_values_agree(@script.steps[at], request, @ids)
+      prove is_unclaimed(@script.steps[at].request.conversation, @ids)
+      prove is_opening(@script, at)
+    }
+  }
+
+  positions = @openings.positions(clue)
+  for done, at in reverse positions {
+    invariant every tried in positions[done..] {
+      not (@script.is_ready(tried) and can_answer(@script.steps[tried], request, @ids))
+    }
+
     key = @script.steps[at].request.conversation
     if is_unclaimed(key, @ids) and @find_in(key, request) is some(found) { return found }
   }
@@ -87,16 +142,48 @@ fn Player.try_step(self, position: Size, request: Summary) -> Match? {
   proved require @script.is_ready(position)
 
   claim if result is some(found) { @is_match(found, request) }
+  claim if can_answer(@script.steps[position], request, @ids) { result is not none }
 
   Comparison { differences, pairs } = @compare_with(position, request)
   if differences.is_empty() { Match { position, pairs } } else { none }
 }
 
+// Whether some way of pairing the new identifiers makes this the step's request, and leaves a
+// partner for each identifier in its reply.
+pub spec fn can_answer(step: Step, request: Summary, known: IdMap) -> Bool {
+  any ids: IdMap {
+    ids.has_all(known)
+      and is_same_request(step.request, request, ids)
+      and every id in step.reply_ids {
+        ids.has(id, id)
+          or known.fresh_for.has(id)
+          or any _, value in step.request.values { value == :id(id) }
+      }
+  }
+}
+
+proof fn known_values_agree(step: Step, request: Summary, known: IdMap) {
+  require can_answer(step, request, known)
+
+  claim every place, value in request.values {
+    step.request.values.get(place) is some(recorded) and match known.recorded_value(value) {
+      some(expected) => recorded == expected
+      none => is_unclaimed(recorded, known)
+    }
+  }
+}
+
 spec fn Player.is_match(self, found: Match, request: Summary) -> Bool {
   @script.is_ready(found.position)
     and @ids.allows_all(found.pairs)
-    and is_same_request(@script.steps[found.position].request, request, found.pairs)
-    and every id in @script.steps[found.position].reply_ids {
-      @ids.fresh_for.has(id) or found.pairs.fresh_for.has(id)
+    and @is_paired(found.position, request, found.pairs)
+}
+
+// Whether these pairs make the request that of the step, and complete those for its reply.
+spec fn Player.is_paired(self, position: Size, request: Summary, pairs: IdMap) -> Bool {
+  position < @script.steps.size
+    and is_same_request(@script.steps[position].request, request, pairs)
+    and every id in @script.steps[position].reply_ids {
+      @ids.fresh_for.has(id) or pairs.fresh_for.has(id)
     }
 }
