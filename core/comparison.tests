@@ -52,3 +52,32 @@ test "an identifier only matches another of its kind" {
   actual = each(exact("a"), id(""), id("a", "user"))
   expect differences(request([("order", id("a"))]), request([("order", actual)])).size == 1
 }
+
+type Word = a | b | c
+
+fn exact_request(words: [(Word, Word)]) -> Summary {
+  request(words.map(((name, text)) => (name.name, exact(text.name))))
+}
+
+test "just the fields that differ are listed" (
+  left: List<(Word, Word)>,
+  right: List<(Word, Word)>,
+) {
+  recorded = exact_request(left)
+  actual = exact_request(right)
+  found = compare(recorded, actual, IdMap.new()).differences
+  for place in recorded.values.keys() + actual.values.keys() {
+    expected = Difference {
+      place,
+      recorded: recorded.values.get(place),
+      actual: actual.values.get(place),
+    }
+
+    listed = found.filter(difference => difference.place == place)
+    if expected.recorded == expected.actual {
+      expect listed.is_empty()
+    } else {
+      expect listed == [expected]
+    }
+  }
+}

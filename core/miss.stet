@@ -21,8 +21,26 @@ pub data Closest {
 pub type Standing = next | repeatable | waiting(next: Size) | used
 
 pub fn explain(player: Player, take request: Summary) -> Miss {
+  claim (result.closest is none) == player.script.steps.is_empty()
+  claim if result.closest is some(closest) {
+    closest.position < player.script.steps.size
+      and closest.differences == player.compare_with(closest.position, old request).differences
+      and every at in 0..player.script.steps.size {
+        closest.differences.size <= player.compare_with(at, old request).differences.size
+      }
+  }
+
   var best: Size? = none, best_rank = (0, false, 0)
   for at in 0..player.script.steps.size {
+    invariant (best is none) == (at == 0)
+    invariant if best is some(chosen) {
+      chosen < at and best_rank.0 == player.compare_with(chosen, request).differences.size
+    }
+
+    invariant every earlier in 0..at {
+      best_rank.0 <= player.compare_with(earlier, request).differences.size
+    }
+
     rank = rank_of(player, at, request)
     if best is none or rank < best_rank {
       best = at

@@ -1,0 +1,58 @@
+// Laws about a whole replay. This file is only here for its proofs, and can't be imported.
+
+import ./core/comparison { is_same_request }
+import ./core/fields { Summary }
+import ./core/player { Player }
+import ./core/script { Step }
+
+// The step at `position` answered the request at `turn`.
+pub data Answered { turn: Size, position: Size }
+
+// Plays any requests against any recording, and returns those that were answered, in order.
+pub fn play_all(steps: List<Step>, requests: [Summary]) -> (List<Answered>, Player) {
+  claim is_faithful(result.0, steps, requests, result.1)
+
+  // No reply is given twice unless it's repeatable, and no conversation goes backward.
+  claim is_orderly(result.0, steps)
+
+  var player = Player.new(copy steps), history = List<Answered>()
+  for turn, request in requests {
+    invariant identical(player.script.steps, steps)
+    invariant is_faithful(history, steps, requests, player)
+    invariant is_orderly(history, steps)
+
+    if player.play(request) is some(position) { history.push(Answered { turn, position }) }
+  }
+
+  (history, player)
+}
+
+// One pairing of identifiers explains every answer, and just the steps that answered count as used.
+spec fn is_faithful(
+  history: [Answered],
+  steps: [Step],
+  requests: [Summary],
+  player: Player,
+) -> Bool {
+  player.script.steps.size == steps.size
+    and (every each in history {
+      each.turn < requests.size
+        and each.position < steps.size
+        and is_same_request(steps[each.position].request, requests[each.turn], player.ids)
+    })
+    and every at in 0..steps.size {
+      player.script.is_used(at) == history.any(each => each.position == at)
+    }
+}
+
+spec fn is_orderly(history: [Answered], steps: [Step]) -> Bool {
+  (every each in history { each.position < steps.size }) and every j, later in history {
+    every earlier in history[..j] {
+      step = steps[earlier.position]
+      if step.request.conversation == steps[later.position].request.conversation {
+        earlier.position < later.position
+          or (earlier.position == later.position and step.is_repeatable)
+      }
+    }
+  }
+}
