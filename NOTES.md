@@ -11,14 +11,30 @@
   it up, so it goes out as recorded and stands for itself from then on. If it was really made up by
   a request of another conversation that hasn't arrived yet, that request is then refused. Allowing
   it would give one recorded identifier two meanings.
+- **Which conversation does a new identifier open, if it's the key and several begin alike?** The
+  earliest that's unclaimed. Its reply has to go out before anything tells them apart, so such
+  sessions have to open in their recorded order, or differ in a field of their first request.
 
 ## Rules that always hold
 1. No recorded reply is given twice, unless I marked it repeatable.
-2. A conversation's replies come in their recorded order with none skipped, and it never has to
-   wait for its turn behind another conversation.
+2. A conversation's replies come in their recorded order with none skipped, and conversations don't
+   have to take turns.
 3. I only get a reply that was recorded for a request with the same fields and conversation key,
    apart from fresh identifiers.
 4. A recorded identifier has the same fresh one throughout a replay, in requests and in replies, and
    no two share one.
 5. A refused request uses nothing up, and tells me the closest entry and how it differs.
 6. The final report lists exactly the entries that were never used.
+
+## Other rules
+- If a request matches both a repeatable entry and the next one of its conversation, it gets the next.
+- A repeatable entry that never answered counts as unused.
+- The order of fields only matters among those with the same name. The second is shown as `name[1]`.
+- An empty identifier is compared exactly, so code that forgot to generate one is refused.
+- A request is refused if its reply would send out a recorded identifier that's already the fresh
+  one of another. Giving the two different kinds avoids that.
+- `fresh_within` only finds identifiers that some recorded request has. It never splits a run of
+  ASCII letters and digits, prefers the longest, and doesn't decode escapes such as `%2F`.
+- A different conversation key counts as one difference. A tie for closest goes to the request's own
+  conversation, then to an entry that's next, repeatable, waiting or used, in that order, and then to
+  the earliest.
