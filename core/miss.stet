@@ -5,16 +5,17 @@ import ./fields { Summary }
 import ./player { Player }
 import ./script { Script }
 
-// `closest` is none only if the recording is empty.
-pub data Miss { request: Summary, closest: Closest? }
+// `closest` is none only if the recording is empty. A failed test shows just the start of a value,
+// so in these two records the reason comes before the long summaries.
+pub data Miss { closest: Closest?, request: Summary }
 
 // The entry at `position` in the recording, whose request is summarized in `recorded`. If there are
 // no differences, then `standing` says why it couldn't be used.
 pub data Closest {
   position: Size,
-  recorded: Summary,
-  differences: List<Difference>,
   standing: Standing,
+  differences: List<Difference>,
+  recorded: Summary,
 }
 
 // An entry that's waiting comes after `next`, which is its conversation's first unused one.
