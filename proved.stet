@@ -17,9 +17,7 @@ pub fn play_all(steps: List<Step>, requests: [Summary]) -> (List<Answered>, Play
 
   var player = Player.new(copy steps), history = List<Answered>()
   for turn, request in requests {
-    invariant identical(player.script.steps, steps)
     invariant is_faithful(history, steps, requests, player)
-    invariant is_orderly(history, steps)
 
     if player.play(request) is some(position) { history.push(Answered { turn, position }) }
   }

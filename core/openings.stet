@@ -35,7 +35,6 @@ fn Openings.add(edit self, at: Size, request: Summary) {
 
   @add_under(:anything, at)
   for place, value in request.values {
-    invariant @has_all(old self) and @positions(:anything).has(at)
     invariant every done, its_value in request.values {
       _rest.has(done) or @positions(:has(done, its_value)).has(at)
     }

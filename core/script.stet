@@ -25,7 +25,6 @@ pub fn Script.new(take steps: List<Step>) -> Script {
 
   var first = Map<Value, Size>(), following = List<Size?>.filled(steps.size, none)
   for at, step in reverse steps {
-    invariant following.size == steps.size
     invariant every key: Value { is_next(steps, key, at - 1, first.get(key)) }
     invariant every later in at..steps.size {
       is_next(steps, steps[later].request.conversation, later, following[later])
