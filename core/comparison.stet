@@ -24,6 +24,13 @@ pub fn compare(recorded: Summary, actual: Summary, known: IdMap) -> Comparison {
 
   var differences = List<Difference>(), pairs = IdMap.new()
   for place, value in recorded.values {
+    // Until there's a difference, the pairs so far explain each value that has been looked at.
+    invariant every done, its_value in recorded.values {
+      if differences.is_empty() and not _rest.has(done) {
+        actual.values.get(done) is some(other) and is_same_value(its_value, other, pairs)
+      }
+    }
+
     invariant every ids: IdMap {
       if ids.has_all(known) and is_same_request(recorded, actual, ids) {
         differences.is_empty() and ids.has_all(pairs)
