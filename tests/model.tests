@@ -3,26 +3,31 @@
 
 import cassette { Field, IdSwap, Recording, Replay, Value, exact, field, id }
 
-type Name = a | b | c | d
+type Letter = a | b | c | d
+type Kind = order | user
+data Name { letter: Letter, kind: Kind }
 type Key = ann | bo | session(Name)
 data Call { key: Key, is_write: Bool, ids: Names }
 type Names = List<Name> where it.size <= 2
 data Recorded { call: Call, reply_ids: Names, is_repeatable: Bool }
-data Answer { position: Int, ids: List<Text> }
+data Answer { position: Int, ids: List<(Text, Kind)> }
 
 // Random calls seldom match, so most are made from an entry, by shifting each of its names.
-type Move = any_call(Call) | like(u8, Name) | like_unused(u8) | like_first_unused
+type Move = any_call(Call) | like(u8, Letter) | like_unused(u8) | like_first_unused
+
+fn id_for(name: Name) -> Value { id(name.letter.name, name.kind.name) }
+fn spelled(name: Name) -> (Text, Kind) { (name.letter.name, name.kind) }
 
 fn call_fields(call: Call) -> List<Field> {
-  call.ids.map(name => field("id", id(name.name))) + [field("is_write", exact("{call.is_write}"))]
+  call.ids.map(name => field("id", id_for(name))) + [field("is_write", exact("{call.is_write}"))]
 }
 
 fn call_conversation(call: Call) -> Value {
-  if call.key is :session(name) { id(name.name) } else { exact("{call.key}") }
+  if call.key is :session(name) { id_for(name) } else { exact("{call.key}") }
 }
 
 fn swap_ids(edit answer: Answer, edit ids: IdSwap) {
-  for edit each in answer.ids { each = ids.fresh(each) }
+  for edit each in answer.ids { each.0 = ids.fresh(each.0, each.1.name) }
 }
 
 type Model { entries: List<Recorded>, history: List<Int> = [], pairs: List<(Name, Name)> = [] }
@@ -55,6 +60,7 @@ fn Model.pairs_after(self, position: Int, call: Call) -> List<(Name, Name)>? {
     if not pairs.any(pair => pair.0 == name) { pairs.push((name, name)) }
   }
 
+  if pairs.any(pair => pair.0.kind != pair.1.kind) { return none }
   if pairs.all(p => pairs.all(q => (p.0 == q.0) == (p.1 == q.1))) { pairs } else { none }
 }
 
@@ -65,7 +71,7 @@ fn Model.answer(edit self, call: Call) -> Answer? {
       @pairs = @pairs_after(position, call) else continue
       @history.push(position)
       ids = @entries[position].reply_ids.flat_map(name => {
-        @pairs.filter(pair => pair.0 == name).first_items(1).map(pair => Text(pair.1.name))
+        @pairs.filter(pair => pair.0 == name).first_items(1).map(pair => spelled(pair.1))
       })
 
       return Answer { position, ids }
@@ -79,11 +85,11 @@ fn Model.unused(self) -> List<Int> {
   List.filled_by(@entries.size, at => at).filter(at => not @history.has(at))
 }
 
-fn Model.call_for(self, move: Move, usual_shift: Name) -> Call? {
+fn Model.call_for(self, move: Move, usual_shift: Letter) -> Call? {
   unused = @unused()
   (position, shift) = match move {
     :any_call(call) => return call
-    :like(pick, by_name) => (Int(pick) % max(@entries.size, 1), by_name)
+    :like(pick, by_letter) => (Int(pick) % max(@entries.size, 1), by_letter)
     :like_unused(pick) => (try unused.get(Int(pick) % max(unused.size, 1)), usual_shift)
     :like_first_unused => (try unused.first(), usual_shift)
   }
@@ -93,19 +99,21 @@ fn Model.call_for(self, move: Move, usual_shift: Name) -> Call? {
   Call { key, is_write: call.is_write, ids: call.ids.map(name => shifted(name, shift)) }
 }
 
-fn shifted(name: Name, shift: Name) -> Name { Name.all[(Int(name) + Int(shift)) % Name.all.size] }
+fn shifted(name: Name, shift: Letter) -> Name {
+  Name { ..name, letter: Letter.all[(Int(name.letter) + Int(shift)) % Letter.all.size] }
+}
 
 fn replay_of(entries: [Recorded]) -> Replay<Call, Answer> {
   var recording = Recording<Call, Answer>.new()
   for position, entry in entries {
-    reply = Answer { position, ids: entry.reply_ids.map(name => Text(name.name)) }
+    reply = Answer { position, ids: entry.reply_ids.map(spelled) }
     recording.add(entry.call, reply, entry.is_repeatable)
   }
 
   Replay.new(recording, call_fields, call_conversation, swap_ids)
 }
 
-test "a replay agrees with the model" (entries: List<Recorded>, moves: List<Move>, shift: Name) {
+test "a replay agrees with the model" (entries: List<Recorded>, moves: List<Move>, shift: Letter) {
   var replay = replay_of(entries), model = Model { entries }, miss_count = 0
   for move in moves {
     call = model.call_for(move, shift) else continue
