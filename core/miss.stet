@@ -3,7 +3,7 @@
 import ./comparison { Difference }
 import ./fields { Summary }
 import ./player { Player }
-import ./script { Script }
+import ./script { Script, is_in }
 
 // `closest` is none only if the recording is empty. A failed test shows just the start of a value,
 // so in these two records the reason comes before the long summaries.
@@ -22,24 +22,24 @@ pub data Closest {
 pub type Standing = next | repeatable | waiting(next: Size) | used
 
 pub fn explain(player: Player, take request: Summary) -> Miss {
-  claim (result.closest is none) == player.script.steps.is_empty()
+  claim explains(result, player, old request)
   claim if result.closest is some(closest) {
-    closest.position < player.script.steps.size
-      and closest.differences == player.compare_with(closest.position, old request).differences
-      and every at in 0..player.script.steps.size {
-        closest.differences.size <= player.compare_with(at, old request).differences.size
-      }
+    every at in 0..player.script.steps.size {
+      closest.differences.size <= player.compare_with(at, old request).differences.size
+    }
   }
 
   var best: Size? = none, best_rank = (0, false, 0)
   for at in 0..player.script.steps.size {
     invariant (best is none) == (at == 0)
     invariant if best is some(chosen) {
-      chosen < at and best_rank.0 == player.compare_with(chosen, request).differences.size
+      chosen < at and is_rank(best_rank, player, chosen, request)
     }
 
-    invariant every earlier in 0..at {
-      best_rank.0 <= player.compare_with(earlier, request).differences.size
+    invariant if best is some(chosen) {
+      every earlier in 0..at {
+        earlier == chosen or is_closer(player, request, chosen, earlier)
+      }
     }
 
     rank = rank_of(player, at, request)
@@ -65,6 +65,8 @@ pub fn explain(player: Player, take request: Summary) -> Miss {
 fn rank_of(player: Player, position: Size, request: Summary) -> (Int, Bool, Int) {
   require position < player.script.steps.size
 
+  claim is_rank(result, player, position, request)
+
   differences = player.compare_with(position, request).differences
   is_elsewhere = differences.any(difference => difference.place is :conversation)
   remoteness = match standing_of(player.script, position) {
@@ -80,6 +82,8 @@ fn rank_of(player: Player, position: Size, request: Summary) -> (Int, Bool, Int)
 fn standing_of(script: Script, position: Size) -> Standing {
   require position < script.steps.size
 
+  claim has_standing(script, position, result)
+
   key = script.steps[position].request.conversation
   if script.is_used(position) {
     return if script.repeat_in(key) == position { :repeatable } else { :used }
@@ -87,6 +91,62 @@ fn standing_of(script: Script, position: Size) -> Standing {
 
   next = script.next_in(key) else panic("a conversation with an unused step has a next one")
   if next == position { :next } else { :waiting(next) }
+}
+
+// Whether the miss names the entry that's closer than all the others, and describes it truly.
+pub spec fn explains(miss: Miss, player: Player, request: Summary) -> Bool {
+  steps = player.script.steps
+  identical(miss.request, request) and match miss.closest {
+    none => steps.is_empty()
+    some(closest) => closest.position < steps.size
+      and identical(closest.recorded, steps[closest.position].request)
+      and closest.differences == player.compare_with(closest.position, request).differences
+      and has_standing(player.script, closest.position, closest.standing)
+      and every at in 0..steps.size {
+        at == closest.position or is_closer(player, request, closest.position, at)
+      }
+  }
+}
+
+spec fn is_closer(player: Player, request: Summary, one: Size, other: Size) -> Bool {
+  script = player.script
+  if one >= script.steps.size or other >= script.steps.size { return false }
+
+  ones = player.compare_with(one, request).differences
+  others = player.compare_with(other, request).differences
+  if ones.size != others.size { return ones.size < others.size }
+  if has_same_key(ones) != has_same_key(others) { return has_same_key(ones) }
+
+  // Next and repeatable entries are ready, and next and waiting ones are unused.
+  if script.is_ready(one) != script.is_ready(other) { return script.is_ready(one) }
+  if script.is_used(one) != script.is_used(other) { return script.is_used(other) }
+  one < other
+}
+
+spec fn is_rank(rank: (Int, Bool, Int), player: Player, position: Size, request: Summary) -> Bool {
+  position < player.script.steps.size
+    and rank.0 == player.compare_with(position, request).differences.size
+    and rank.1 != has_same_key(player.compare_with(position, request).differences)
+    and rank.2
+      == (if player.script.is_ready(position) { 0 } else { 2 })
+        + (if player.script.is_used(position) { 1 } else { 0 })
+}
+
+spec fn has_same_key(differences: [Difference]) -> Bool {
+  not differences.any(difference => difference.place is :conversation)
+}
+
+spec fn has_standing(script: Script, position: Size, standing: Standing) -> Bool {
+  position < script.steps.size and match standing {
+    :next => script.is_ready(position) and not script.is_used(position)
+    :repeatable => script.is_ready(position) and script.is_used(position)
+    :used => not script.is_ready(position) and script.is_used(position)
+    :waiting(next) => not script.is_ready(position)
+      and not script.is_used(position)
+      and is_in(script.steps, next, script.steps[position].request.conversation)
+      and script.is_ready(next)
+      and not script.is_used(next)
+  }
 }
 
 pub Miss is Shown {

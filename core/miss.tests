@@ -50,6 +50,39 @@ test "a tie within a conversation goes to its next entry" {
   expect closest(player, request("ann", "tea", "big")) == (1, :next)
 }
 
+test "a tie goes to the next entry, then a repeatable, a waiting and a used one" {
+  // The entries that are compared have one difference, and the others have two.
+  near = Step { request: request("ann", "jam", "big"), is_repeatable: true }
+  far = Step { request: request("ann", "jam", "small"), is_repeatable: true }
+  (steps, expected) = each(
+    ([near, near, near, near], (2, Standing.next)),
+    ([near, near, far, near], (1, Standing.repeatable)),
+    ([near, far, far, near], (3, Standing.waiting(2))),
+    ([near, far, far, far], (0, Standing.used)),
+  )
+
+  var player = Player.new(copy steps[..])
+  for at in 0..2 { expect player.play(steps[at].request) == at }
+  expect closest(player, request("ann", "tea", "big")) == expected
+}
+
+test "a used entry of the request's own conversation goes before another's next one" {
+  jam = request("ann", "jam", "big")
+  var player = player_of([request("bo", "tea", "big"), jam])
+  expect player.play(jam) == 1
+  expect closest(player, request("ann", "tea", "big")) == (1, :used)
+}
+
+test "fewer differences go before the request's own conversation" {
+  player = player_of([request("ann", "jam", "small"), request("bo", "tea", "big")])
+  expect closest(player, request("ann", "tea", "big")) == (1, :next)
+}
+
+test "any other tie goes to the earliest entry" {
+  player = player_of([request("bo", "tea", "big"), request("cy", "tea", "big")])
+  expect closest(player, request("ann", "tea", "big")) == (0, :next)
+}
+
 test "an entry that can still be repeated isn't called used up" {
   jam = request("ann", "jam", "big")
   var player = Player.new([Step { request: jam, is_repeatable: true }])
