@@ -22,11 +22,26 @@ pub fn compare(recorded: Summary, actual: Summary, known: IdMap) -> Comparison {
     }
   }
 
+  // Each listed difference is real, and each place that differs is listed once.
+  claim every each in result.differences { is_real(each, recorded, actual, known, result.pairs) }
+  claim every place: Place {
+    is_accounted_for(place, result.differences, recorded, actual, result.pairs)
+  }
+
+  claim comes_from(result.pairs, recorded, actual)
+
   var differences = List<Difference>(), pairs = IdMap.new()
   for place, value in recorded.values {
-    // Until there's a difference, the pairs so far explain each value that has been looked at.
+    invariant known.allows_all(pairs) and comes_from(pairs, recorded, actual)
+    invariant every each in differences { is_real(each, recorded, actual, known, pairs) }
+    invariant every other: Place {
+      count_at(differences, other)
+        <= if recorded.values.has(other) and not _rest.has(other) { 1 } else { 0 }
+    }
+
+    // The pairs so far explain each value that has been looked at and isn't listed.
     invariant every done, its_value in recorded.values {
-      if differences.is_empty() and not _rest.has(done) {
+      if not _rest.has(done) and count_at(differences, done) == 0 {
         actual.values.get(done) is some(other) and is_same_value(its_value, other, pairs)
       }
     }
@@ -43,6 +58,15 @@ pub fn compare(recorded: Summary, actual: Summary, known: IdMap) -> Comparison {
   }
 
   for place, value in actual.values {
+    invariant every each in differences { is_real(each, recorded, actual, known, pairs) }
+    invariant every other: Place {
+      if recorded.values.has(other) or not _rest.has(other) {
+        is_accounted_for(other, differences, recorded, actual, pairs)
+      } else {
+        count_at(differences, other) == 0
+      }
+    }
+
     invariant every ids: IdMap {
       if ids.has_all(known) and is_same_request(recorded, actual, ids) { differences.is_empty() }
     }
@@ -92,8 +116,17 @@ pub fn pair_reply_ids(reply_ids: [Id], known: IdMap, edit pairs: IdMap) -> Diffe
     if keeps_new_ids(ids, reply_ids, known, old pairs) { result is none }
   }
 
+  claim if result is some(found) { is_reply_clash(found, reply_ids, known, pairs) }
+  claim every id, fresh in pairs.fresh_for {
+    (old pairs).has(id, fresh) or (fresh == id and reply_ids.has(id))
+  }
+
   for done, id in reply_ids {
     invariant known.allows_all(pairs) and pairs.has_all(old pairs)
+    invariant every other, fresh in pairs.fresh_for {
+      (old pairs).has(other, fresh) or (fresh == other and reply_ids.has(other))
+    }
+
     invariant every other in reply_ids[..done] {
       known.fresh_for.has(other) or pairs.fresh_for.has(other)
     }
@@ -111,6 +144,23 @@ pub fn pair_reply_ids(reply_ids: [Id], known: IdMap, edit pairs: IdMap) -> Diffe
   }
 
   none
+}
+
+// Whether a difference shows an identifier of the reply that has no partner, and the pair in which
+// it's already the fresh one.
+pub spec fn is_reply_clash(
+  difference: Difference,
+  reply_ids: [Id],
+  known: IdMap,
+  pairs: IdMap,
+) -> Bool {
+  difference.place is :reply
+    and difference.recorded is some(:id(id))
+    and difference.actual == difference.recorded
+    and reply_ids.has(id)
+    and not known.fresh_for.has(id)
+    and not pairs.fresh_for.has(id)
+    and is_justified(difference, known, pairs)
 }
 
 // Whether `ids` has all the pairs so far, and pairs the reply's other identifiers with themselves.
@@ -131,6 +181,62 @@ pub spec fn is_same_value(recorded: Value, actual: Value, ids: IdMap) -> Bool {
   match recorded {
     :exact(_) => actual == recorded
     :id(id) => actual is :id(fresh) and fresh.kind == id.kind and ids.has(id, fresh)
+  }
+}
+
+// Whether a difference shows what the two requests hold in its place, and those can't be the same.
+pub spec fn is_real(
+  difference: Difference,
+  recorded: Summary,
+  actual: Summary,
+  known: IdMap,
+  pairs: IdMap,
+) -> Bool {
+  difference.recorded == recorded.values.get(difference.place)
+    and difference.actual == actual.values.get(difference.place)
+    and is_justified(difference, known, pairs)
+}
+
+// Two identifiers of one kind only differ if one of them has another partner, which is named.
+spec fn is_justified(difference: Difference, known: IdMap, pairs: IdMap) -> Bool {
+  if difference.recorded is some(:id(id))
+      and difference.actual is some(:id(fresh))
+      and id.kind == fresh.kind {
+    difference.conflict is some(pair)
+      and (known.has(pair.recorded, pair.fresh) or pairs.has(pair.recorded, pair.fresh))
+      and (pair.recorded == id) != (pair.fresh == fresh)
+  } else {
+    difference.recorded != difference.actual and difference.conflict is none
+  }
+}
+
+// Whether a place is listed once, or else the two requests agree there.
+pub spec fn is_accounted_for(
+  place: Place,
+  differences: [Difference],
+  recorded: Summary,
+  actual: Summary,
+  pairs: IdMap,
+) -> Bool {
+  count_at(differences, place) == 1
+    or (count_at(differences, place) == 0 and agrees_at(place, recorded, actual, pairs))
+}
+
+spec fn agrees_at(place: Place, recorded: Summary, actual: Summary, ids: IdMap) -> Bool {
+  value = recorded.values.get(place) else return not actual.values.has(place)
+  actual.values.get(place) is some(other) and is_same_value(value, other, ids)
+}
+
+spec fn count_at(differences: [Difference], place: Place) -> Int {
+  differences.count(each => each.place == place)
+}
+
+// Whether the two identifiers of each pair are in the same place of the two requests.
+pub spec fn comes_from(pairs: IdMap, recorded: Summary, actual: Summary) -> Bool {
+  every id, fresh in pairs.fresh_for {
+    any place, value in recorded.values {
+      value == :id(id) and actual.values.get(place) == Value.id(fresh)
+    }
   }
 }
 

@@ -1,7 +1,9 @@
 // Chooses the step that answers a request, and remembers the identifiers that it paired.
 
-import ./comparison { Comparison, compare, is_same_request, pair_reply_ids }
-import ./fields { Summary, Value }
+import ./comparison {
+  Comparison, compare, is_accounted_for, is_real, is_reply_clash, is_same_request, pair_reply_ids,
+}
+import ./fields { Place, Summary, Value }
 import ./id_map { IdMap }
 import ./openings { Openings, is_opening, is_unclaimed }
 import ./script { Script, Step, is_in }
@@ -69,6 +71,22 @@ pub fn Player.compare_with(self, position: Size, request: Summary) -> Comparison
   claim @ids.allows_all(result.pairs)
   claim if result.differences.is_empty() { @is_paired(position, request, result.pairs) }
   claim if can_answer(@script.steps[position], request, @ids) { result.differences.is_empty() }
+
+  // Each listed difference is real, and each place where the requests differ is listed once.
+  claim every each in result.differences {
+    is_real(each, @script.steps[position].request, request, @ids, result.pairs)
+      or is_reply_clash(each, @script.steps[position].reply_ids, @ids, result.pairs)
+  }
+
+  claim every place: Place {
+    is_accounted_for(
+      place,
+      result.differences,
+      @script.steps[position].request,
+      request,
+      result.pairs,
+    )
+  }
 
   step = @script.steps[position]
   var found = compare(step.request, request, @ids)
