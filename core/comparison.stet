@@ -28,11 +28,12 @@ pub fn compare(recorded: Summary, actual: Summary, known: IdMap) -> Comparison {
     is_accounted_for(place, result.differences, recorded, actual, result.pairs)
   }
 
-  claim comes_from(result.pairs, recorded, actual)
+  claim every id, fresh in result.pairs.fresh_for { share_a_place(recorded, actual, id, fresh) }
 
   var differences = List<Difference>(), pairs = IdMap.new()
   for place, value in recorded.values {
-    invariant known.allows_all(pairs) and comes_from(pairs, recorded, actual)
+    invariant known.allows_all(pairs)
+    invariant every id, fresh in pairs.fresh_for { share_a_place(recorded, actual, id, fresh) }
     invariant every each in differences { is_real(each, recorded, actual, known, pairs) }
     invariant every other: Place {
       count_at(differences, other)
@@ -231,12 +232,10 @@ spec fn count_at(differences: [Difference], place: Place) -> Int {
   differences.count(each => each.place == place)
 }
 
-// Whether the two identifiers of each pair are in the same place of the two requests.
-pub spec fn comes_from(pairs: IdMap, recorded: Summary, actual: Summary) -> Bool {
-  every id, fresh in pairs.fresh_for {
-    any place, value in recorded.values {
-      value == :id(id) and actual.values.get(place) == Value.id(fresh)
-    }
+// Whether `actual` has `fresh` in some place where `recorded` has `id`.
+pub spec fn share_a_place(recorded: Summary, actual: Summary, id: Id, fresh: Id) -> Bool {
+  any place, value in recorded.values {
+    value == :id(id) and actual.values.get(place) == Value.id(fresh)
   }
 }
 

@@ -2,8 +2,9 @@
 
 import ./comparison {
   Comparison, compare, is_accounted_for, is_real, is_reply_clash, is_same_request, pair_reply_ids,
+  share_a_place,
 }
-import ./fields { Place, Summary, Value }
+import ./fields { Id, Place, Summary, Value }
 import ./id_map { IdMap }
 import ./openings { Openings, is_opening, is_unclaimed }
 import ./script { Script, Step, is_in }
@@ -42,6 +43,20 @@ pub fn Player.play(edit self, request: Summary) -> Size? {
     (old @script).is_ready(position)
       and is_same_request(@script.steps[position].request, request, @ids)
       and every id in @script.steps[position].reply_ids { @ids.fresh_for.has(id) }
+  }
+
+  // Nothing is paired but the identifiers of this request and its reply.
+  claim if result is some(position) {
+    every id, fresh in @ids.fresh_for {
+      (old @ids).has(id, fresh) or brings(@script.steps[position], request, id, fresh)
+    }
+  }
+
+  // A new identifier that only the reply holds stands for itself.
+  claim if result is some(position) {
+    every id in @script.steps[position].reply_ids {
+      (old @ids).fresh_for.has(id) or holds(@script.steps[position].request, id) or @ids.has(id, id)
+    }
   }
 
   claim every at in 0..@script.steps.size {
@@ -173,11 +188,18 @@ pub spec fn can_answer(step: Step, request: Summary, known: IdMap) -> Bool {
     ids.has_all(known)
       and is_same_request(step.request, request, ids)
       and every id in step.reply_ids {
-        ids.has(id, id)
-          or known.fresh_for.has(id)
-          or any _, value in step.request.values { value == :id(id) }
+        ids.has(id, id) or known.fresh_for.has(id) or holds(step.request, id)
       }
   }
+}
+
+// Whether answering the request with this step is a reason to pair these two identifiers.
+pub spec fn brings(step: Step, request: Summary, id: Id, fresh: Id) -> Bool {
+  share_a_place(step.request, request, id, fresh) or (fresh == id and step.reply_ids.has(id))
+}
+
+spec fn holds(request: Summary, id: Id) -> Bool {
+  any _, value in request.values { value == :id(id) }
 }
 
 proof fn known_values_agree(step: Step, request: Summary, known: IdMap) {
@@ -197,10 +219,12 @@ spec fn Player.is_match(self, found: Match, request: Summary) -> Bool {
     and @is_paired(found.position, request, found.pairs)
 }
 
-// Whether these pairs make the request that of the step, and complete those for its reply.
+// Whether these pairs make the request that of the step, complete those for its reply, and do no
+// more.
 spec fn Player.is_paired(self, position: Size, request: Summary, pairs: IdMap) -> Bool {
   position < @script.steps.size
     and is_same_request(@script.steps[position].request, request, pairs)
+    and (every id, fresh in pairs.fresh_for { brings(@script.steps[position], request, id, fresh) })
     and every id in @script.steps[position].reply_ids {
       @ids.fresh_for.has(id) or pairs.fresh_for.has(id)
     }
