@@ -23,23 +23,20 @@ pub fn IdSearch.new(ids: [Id]) -> IdSearch {
   IdSearch { kinds }
 }
 
-// Replaces each identifier of this kind, unless that would split a run of ASCII letters and digits.
-// The longest wins where several start together. What's put in is never searched, so identifiers
-// can trade places.
-pub fn IdSearch.replace_all(self, text: Str, kind: Str, replacement: fn(Str) -> Text) -> Text {
-  words = @kinds.get(kind) else return text
+// Returns the start and the end of each identifier of this kind, unless it's part of a longer run
+// of ASCII letters and digits. The longest wins where several start together, and none overlap.
+pub fn IdSearch.find_all(self, text: Str, kind: Str) -> List<(Size, Size)> {
+  words = @kinds.get(kind) else return []
 
-  var output = "", copied: Size = 0
+  var found = List<(Size, Size)>(), end: Size = 0
   for at in 0..text.size {
-    if at >= copied and words.longest_at(text, at) is some(found) {
-      output.add(text[copied..at])
-      output.add(replacement(found))
-      copied = at + found.size
+    if at >= end and words.longest_at(text, at) is some(word) {
+      end = at + word.size
+      found.push((at, end))
     }
   }
 
-  output.add(text[copied..])
-  output
+  found
 }
 
 fn Words.longest_at(self, text: Str, start: Size) -> Str? {

@@ -1,3 +1,14 @@
+import ./draft { Draft }
+
+fn IdSearch.replace_all(self, text: Str, kind: Str, replacement: fn(Str) -> Text) -> Text {
+  var draft = Draft.new(text)
+  for (start, end) in @find_all(text, kind) {
+    draft.swap(start, end, replacement(text[start..end]))
+  }
+
+  draft.render()
+}
+
 fn search_for(ids: [Str]) -> IdSearch { IdSearch.new(ids.map(text => Id { text })) }
 
 // Puts brackets around each of these identifiers that's found in the text.

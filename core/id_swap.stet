@@ -4,6 +4,7 @@
 // identifiers the reply holds, so that they can be checked before the entry is used. The second run
 // makes the reply.
 
+import ./draft { Draft }
 import ./fields { Id }
 import ./id_map { IdMap }
 import ./id_search { IdSearch }
@@ -43,6 +44,10 @@ pub fn IdSwap.fresh(edit self, recorded: Str, kind: Str = "") -> Text {
 // has, unless it's only part of a longer run of ASCII letters and digits. This can't tell an
 // identifier from other text that looks like it, so use `fresh` for short ones such as "1".
 pub fn IdSwap.fresh_within(edit self, text: Str, kind: Str = "") -> Text {
-  search = copy @search
-  search.replace_all(text, kind, recorded => @fresh(recorded, kind))
+  var draft = Draft.new(text)
+  for (start, end) in @search.find_all(text, kind) {
+    draft.swap(start, end, @fresh(text[start..end], kind))
+  }
+
+  draft.render()
 }
