@@ -14,6 +14,9 @@
 - **Which conversation does a new identifier open, if it's the key and several begin alike?** The
   earliest that's unclaimed. Its reply has to go out before anything tells them apart, so such
   sessions have to open in their recorded order, or differ in a field of their first request.
+- **What if a text holds an identifier that was recorded under two kinds, such as user 7 and order
+  7?** Nothing says which is meant, so when the text is searched for both, the first kind that
+  changes it wins. Such a reply has to be taken apart, with each part passed under its own kind.
 
 ## Rules that always hold
 1. No recorded reply is given twice, unless I marked it repeatable.
@@ -35,6 +38,10 @@
   one of another. Giving the two different kinds avoids that.
 - `fresh_within` only finds identifiers that some recorded request has. It never splits a run of
   ASCII letters and digits, prefers the longest, and doesn't decode escapes such as `%2F`.
+- A text that goes through `fresh_within` once for each kind is searched as it was recorded. Where
+  identifiers of two kinds overlap, the leftmost wins, and then the longest.
+- A miss only lists a clash in the entry's reply if the request has no differences, and then just
+  the first.
 - A different conversation key counts as one difference. A tie for closest goes to the request's own
   conversation, then to an entry that's next, repeatable, waiting or used, in that order, and then to
   the earliest.

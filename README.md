@@ -70,7 +70,12 @@ for both. To try it, run `stet build demo/main.stet -o tmp/demo && tmp/demo`.
 | `replay.finish()` | Fails with that report, unless both lists are empty. |
 
 If orders and users are numbered separately, give each a kind, as in `id(text, "order")`, and pass
-the same kind to `fresh` and `fresh_within`.
+the same kind to `fresh` and `fresh_within`. If one text holds both, pass the result of one call
+straight to the next, which won't search what the first put in:
+
+```stet
+reply.url = ids.fresh_within(ids.fresh_within(reply.url, "order"), "user")
+```
 
 Requests and replies can be of any type that owns its data, as long as replies can be copied. Only
 saving a recording as JSON needs them to be `Json`. The package uses no ports, so you store the

@@ -8,7 +8,7 @@ import ./core/comparison
 import ./core/fields
 import ./core/id_map
 import ./core/id_search { IdSearch }
-import ./core/id_swap
+import ./core/id_swap { Rehearsal }
 import ./core/miss
 import ./core/player { Player }
 import ./core/report
@@ -77,6 +77,7 @@ pub type Replay<Request: Owned, Reply: Owned + Copy> {
   conversation_of: fn(Request) -> Value,
   swap_ids: fn(edit Reply, edit IdSwap),
   search: Frozen<IdSearch>,
+  reply_texts: List<List<Text>>,  // The `texts` of each entry's rehearsal.
   player: Player,
   misses: List<Miss> = [],
 }
@@ -97,11 +98,15 @@ pub fn Replay.new(
 
   // A reply may hold an identifier from any request, even a later one.
   search = Frozen.of(IdSearch.new(steps.flat_map(step => step.request.ids())))
+  var reply_texts = List<List<Text>>()
   for at, entry in recording.entries {
-    steps[at].reply_ids = id_swap.ids_in(entry.reply, swap_ids, search)
+    Rehearsal { ids, texts } = id_swap.rehearse(entry.reply, swap_ids, search)
+    steps[at].reply_ids = ids
+    reply_texts.push(texts)
   }
 
-  Replay { recording, fields_of, conversation_of, swap_ids, search, player: Player.new(steps) }
+  player = Player.new(steps)
+  Replay { recording, fields_of, conversation_of, swap_ids, search, reply_texts, player }
 }
 
 // Returns the recorded reply to this request, with fresh identifiers. A refused request uses no
@@ -115,7 +120,8 @@ pub fn Replay.answer(edit self, request: Request) -> Reply fails Miss {
   }
 
   var reply = @recording.entries[position].reply
-  var swap = id_swap.for_reply(@player.script.steps[position].reply_ids, @player.ids, @search)
+  reply_ids = @player.script.steps[position].reply_ids
+  var swap = id_swap.for_reply(reply_ids, @reply_texts[position], @player.ids, @search)
   @swap_ids(edit reply, edit swap)
   reply
 }

@@ -13,18 +13,19 @@ pub fn Draft.swap(edit self, start: Size, end: Size, take fresh: Text) {
 }
 
 // Where swaps overlap, the one that starts first wins, then the longest, and then the first that
-// was added and changes anything.
+// was added and changes anything. The others are dropped.
 pub fn Draft.render(edit self) -> Text {
   @swaps.sort_by(each => (each.start, -each.end, each.is_unchanged))
 
   var output = "", copied: Size = 0
-  for each in @swaps {
-    if each.start < copied { continue }
+  @swaps.retain(each => {
+    if each.start < copied { return false }
 
     output.add(@recorded[copied..each.start])
     output.add(each.fresh)
     copied = each.end
-  }
+    true
+  })
 
   output.add(@recorded[copied..])
   output

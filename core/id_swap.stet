@@ -2,32 +2,48 @@
 //
 // That function runs twice for an entry. A rehearsal, when the replay is made, finds out which
 // identifiers the reply holds, so that they can be checked before the entry is used. The second run
-// makes the reply.
+// makes the reply. The rehearsal changes nothing, so it also shows what each text was in the
+// recording, which tells a recorded text from one that has had identifiers put in.
 
 import ./draft { Draft }
 import ./fields { Id }
 import ./id_map { IdMap }
 import ./id_search { IdSearch }
 
-pub type IdSwap { search: Frozen<IdSearch>, fresh_for: Map<Id, Id>, asked_for: Set<Id> }
+pub type IdSwap {
+  search: Frozen<IdSearch>,
+  fresh_for: Map<Id, Id> = Map(),
+  asked_for: Set<Id> = Set(),
+  recorded_texts: List<Text> = [],  // The rehearsal's `texts`.
+  next_text: Size = 0,
+  drafts: Map<(Text, Text), Draft> = Map(),  // By the recorded text, and what it has become.
+}
 
-// Returns the identifiers that `swap_ids` asks for in this reply.
-pub fn ids_in<Reply: Owned + Copy>(
+// The identifiers that `swap_ids` asks for in a reply, and the texts that it searches once it has
+// asked for one.
+pub data Rehearsal { ids: List<Id>, texts: List<Text> }
+
+pub fn rehearse<Reply: Owned + Copy>(
   reply: Reply,
   swap_ids: fn(edit Reply, edit IdSwap),
   search: Frozen<IdSearch>,
-) -> List<Id> {
-  var scratch = copy reply, swap = IdSwap { search, fresh_for: Map(), asked_for: Set() }
+) -> Rehearsal {
+  var scratch = copy reply, swap = IdSwap { search }
   swap_ids(edit scratch, edit swap)
-  swap.asked_for.keys()
+  Rehearsal { ids: swap.asked_for.keys(), texts: swap.recorded_texts }
 }
 
 // Returns a swap for a reply that holds `reply_ids`, all of which have been paired.
-pub fn for_reply(reply_ids: [Id], ids: IdMap, search: Frozen<IdSearch>) -> IdSwap {
+pub fn for_reply(
+  reply_ids: [Id],
+  recorded_texts: [Text],
+  ids: IdMap,
+  search: Frozen<IdSearch>,
+) -> IdSwap {
   require every id in reply_ids { ids.fresh_for.has(id) }
 
   fresh_for = Map.of(reply_ids, id => (id, ids.fresh_for[id]))
-  IdSwap { search, fresh_for, asked_for: Set() }
+  IdSwap { search, fresh_for, recorded_texts }
 }
 
 // Returns what a recorded identifier is in this replay. One that no request has brought stays as it
@@ -43,11 +59,31 @@ pub fn IdSwap.fresh(edit self, recorded: Str, kind: Str = "") -> Text {
 // Returns the text with `fresh` applied to each identifier of this kind that a recorded request
 // has, unless it's only part of a longer run of ASCII letters and digits. This can't tell an
 // identifier from other text that looks like it, so use `fresh` for short ones such as "1".
+//
+// For a text that holds several kinds, pass the result of one call to the next as it is. What an
+// earlier call put in is never searched.
 pub fn IdSwap.fresh_within(edit self, text: Str, kind: Str = "") -> Text {
-  var draft = Draft.new(text)
-  for (start, end) in @search.find_all(text, kind) {
-    draft.swap(start, end, @fresh(text[start..end], kind))
+  // Until an identifier has been asked for, every text is as it was recorded.
+  recorded = if @asked_for.is_empty() { Text(text) } else { @next_recorded_text(text) }
+  var draft = @draft_for(recorded, text)
+  for (start, end) in @search.find_all(draft.recorded, kind) {
+    draft.swap(start, end, @fresh(draft.recorded[start..end], kind))
   }
 
-  draft.render()
+  output = draft.render()
+  if @next_text < @recorded_texts.size { @drafts[(recorded, output)] = draft }
+  output
+}
+
+// Returns what this call's text was in the rehearsal, or notes it if this is the rehearsal.
+fn IdSwap.next_recorded_text(edit self, text: Str) -> Text {
+  if @next_text == @recorded_texts.size { @recorded_texts.push(text) }
+  @next_text += 1
+  @recorded_texts[@next_text - 1]
+}
+
+// A text that an earlier call returned carries on from that call's draft.
+fn IdSwap.draft_for(self, recorded: Str, text: Str) -> Draft {
+  if not @drafts.is_empty() and @drafts.get((recorded, text)) is some(earlier) { return earlier }
+  Draft.new(text)
 }

@@ -55,3 +55,74 @@ test "an order that the service made up doesn't hold back the user with its numb
     `got order id "2", but recorded order id "1" is order id "1" in this replay`
   )
 }
+
+fn swap_kinds(edit text: Text, edit ids: IdSwap, first: Str, second: Str) {
+  text = ids.fresh_within(text, first)
+  text = ids.fresh_within(text, second)
+}
+
+// Replays one entry whose reply is a text, with the kinds swapped in either order.
+fn swapped(recorded: Ids, reply: Str, fresh: Ids) -> Text {
+  (first, second) = each(("order", "user"), ("user", "order"))
+  var replay = replay_of([(recorded, Text(reply))], swap_kinds(_, _, first, second))
+  replay.answer(fresh)
+}
+
+test "a fresh order isn't taken for the recorded user that has its number" {
+  reply =
+    swapped(ids_of("100207", "100201"), "/users/100207/orders/100201", ids_of("100209", "100207"))
+  expect reply == "/users/100209/orders/100207"
+}
+
+test "a recorded user isn't found inside a fresh order" {
+  expect swapped(ids_of("u1", "k1"), "u1 k1", ids_of("u22", "u1-k")) == "u22 u1-k"
+}
+
+test "an order is swapped whole, even if it holds a user's identifier" {
+  order = each("u1-k", "k-u1")
+  fresh_order = each("k2", order)
+  expect swapped(ids_of("u1", order), "u1 {order}", ids_of("u2", fresh_order)) == "u2 {fresh_order}"
+}
+
+fn swap_nested(edit text: Text, edit ids: IdSwap) {
+  text = ids.fresh_within(ids.fresh_within(text, "order"), "user")
+}
+
+test "a text that's the same for both kinds goes to the first one that changes it" {
+  (fresh, expected) = each((ids_of("8", "9"), "9"), (ids_of("8", "7"), "8"))
+  var replay = replay_of([(ids_of("7", "7"), Text("7"))], swap_nested)
+  expect replay.answer(fresh) == expected
+}
+
+// Each kind goes through all the texts before the next one does.
+fn swap_texts(edit texts: List<Text>, edit ids: IdSwap) {
+  for kind in ["order", "user", "order"] {
+    for edit text in texts { text = ids.fresh_within(text, kind) }
+  }
+}
+
+type Number = one | two | three
+type Word = user | order | other
+
+fn spelled(texts: [List<Word>], ids: Ids) -> List<Text> {
+  texts.map(
+    words => words
+      .map(word => match word {
+        :user => ids.user
+        :order => ids.order
+        :other => "four"
+      })
+      .join("/")
+  )
+}
+
+test "texts that hold both kinds come out as if they were written with the fresh identifiers" (
+  texts: List<List<Word>>,
+  user: Number,
+  order: Number,
+) {
+  recorded = ids_of("one", "two")
+  fresh = ids_of(user.name, order.name)
+  var replay = replay_of([(recorded, spelled(texts, recorded))], swap_texts)
+  expect replay.answer(fresh) == spelled(texts, fresh)
+}
