@@ -77,6 +77,10 @@ straight to the next, which won't search what the first put in:
 reply.url = ids.fresh_within(ids.fresh_within(reply.url, "order"), "user")
 ```
 
+Don't change the text between those calls, or build it from parts that were swapped already, since
+the package then loses track of what was put in. `answer` panics if it would take a fresh identifier
+in such a text for a recorded one.
+
 Requests and replies can be of any type that owns its data, as long as replies can be copied. Only
 saving a recording as JSON needs them to be `Json`. The package uses no ports, so you store the
 recording yourself. It holds whatever you add, so take passwords and tokens out first. Tasks can

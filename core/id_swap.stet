@@ -61,11 +61,12 @@ pub fn IdSwap.fresh(edit self, recorded: Str, kind: Str = "") -> Text {
 // identifier from other text that looks like it, so use `fresh` for short ones such as "1".
 //
 // For a text that holds several kinds, pass the result of one call to the next as it is. What an
-// earlier call put in is never searched.
+// earlier call put in is then never searched. If you build a text from swapped parts instead, this
+// panics where it would take one of their fresh identifiers for a recorded one.
 pub fn IdSwap.fresh_within(edit self, text: Str, kind: Str = "") -> Text {
   // Until an identifier has been asked for, every text is as it was recorded.
   recorded = if @asked_for.is_empty() { Text(text) } else { @next_recorded_text(text) }
-  var draft = @draft_for(recorded, text)
+  var draft = @draft_for(recorded, text, kind)
   for (start, end) in @search.find_all(draft.recorded, kind) {
     draft.swap(start, end, @fresh(draft.recorded[start..end], kind))
   }
@@ -83,7 +84,27 @@ fn IdSwap.next_recorded_text(edit self, text: Str) -> Text {
 }
 
 // A text that an earlier call returned carries on from that call's draft.
-fn IdSwap.draft_for(self, recorded: Str, text: Str) -> Draft {
+fn IdSwap.draft_for(self, recorded: Str, text: Str, kind: Str) -> Draft {
   if not @drafts.is_empty() and @drafts.get((recorded, text)) is some(earlier) { return earlier }
+  if text != recorded and @would_swap_twice(recorded, text, kind) {
+    panic("fresh_within would swap a fresh id again: pass it a recorded text, or its own result")
+  }
+
   Draft.new(text)
+}
+
+// In a text that the user built from swapped parts, there's no telling where the fresh identifiers
+// are. That matters if one of them has added something that looks like a recorded identifier.
+fn IdSwap.would_swap_twice(self, recorded: Str, text: Str, kind: Str) -> Bool {
+  var gained = Map<Text, Int>()
+  for (start, end) in @search.find_all(text, kind) { gained.increment(text[start..end]) }
+  for (start, end) in @search.find_all(recorded, kind) {
+    gained.get_or_insert(recorded[start..end], 0) -= 1
+  }
+
+  gained.any((word, count) => count > 0 and @has_put_in(word))
+}
+
+fn IdSwap.has_put_in(self, word: Str) -> Bool {
+  @fresh_for.any((id, fresh) => fresh != id and @asked_for.has(id) and fresh.text.contains(word))
 }

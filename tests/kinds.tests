@@ -1,6 +1,8 @@
 // Follows identifiers of different kinds from a request through to its reply.
 
 import cassette { Field, IdSwap, Miss, Recording, Replay, Value, exact, field, id }
+import sim
+import tasks
 
 data Ids { user: Text, order: Text }
 
@@ -92,6 +94,36 @@ test "a text that's the same for both kinds goes to the first one that changes i
   (fresh, expected) = each((ids_of("8", "9"), "9"), (ids_of("8", "7"), "8"))
   var replay = replay_of([(ids_of("7", "7"), Text("7"))], swap_nested)
   expect replay.answer(fresh) == expected
+}
+
+fn swap_rebuilt(edit text: Text, edit ids: IdSwap, by_search: Bool) {
+  if text.cut(' ') is (user, some(order)) {
+    fresh_order = if by_search {
+      ids.fresh_within(order, "order")
+    } else {
+      ids.fresh(order, "order")
+    }
+
+    text = ids.fresh_within("{user} {fresh_order}", "user")
+  }
+}
+
+fn rebuilding_replay() -> Replay<Ids, Text> {
+  replay_of([(ids_of("u1", "k1"), Text("u1 k1"))], swap_rebuilt(_, _, each(false, true)))
+}
+
+fn first_answer(take replay: Replay<Ids, Text>, request: Ids) -> Text { replay.answer(request) }
+
+test "a text that's built from swapped parts is searched if nothing could be mistaken" {
+  fresh = ids_of("u2", each("k1", "k2", "u12"))
+  expect first_answer(rebuilding_replay(), fresh) == "{fresh.user} {fresh.order}"
+}
+
+test "a text that's built from swapped parts panics before one of them is swapped again" {
+  sim.allow_panics(1)
+  replay = rebuilding_replay()
+  fresh = ids_of("u2", each("u1", "u1-k"))
+  expect tasks.isolated(() => first_answer(replay, fresh)) fails tasks.StopReport { .. }
 }
 
 // Each kind goes through all the texts before the next one does.
