@@ -61,14 +61,29 @@ pub fn Recording.add(
 }
 
 // One field of a request. Their order only matters among those that have the same name.
-pub fn field(name: Str, take value: Value) -> Field { fields.field(name, value) }
+pub fn field(name: Str, take value: Value) -> Field {
+  claim result.name == name and result.value == old value
+
+  fields.field(name, value)
+}
 
 // A value that has to be the same on every run.
-pub fn exact(text: Str) -> Value { fields.exact(text) }
+pub fn exact(text: Str) -> Value {
+  claim result == :exact(text)
+
+  fields.exact(text)
+}
 
 // An identifier, which may be different on each run. Give a kind to those that are numbered
 // separately, so that order 1 isn't taken for user 1. An empty text is compared exactly.
-pub fn id(text: Str, kind: Str = "") -> Value { fields.id(text, kind) }
+pub fn id(text: Str, kind: Str = "") -> Value {
+  claim match result {
+    :exact(same) => text.is_empty() and same.is_empty()
+    :id(made) => not text.is_empty() and made.text == text and made.kind == kind
+  }
+
+  fields.id(text, kind)
+}
 
 // One run through a recording.
 pub type Replay<Request: Owned, Reply: Owned + Copy> {

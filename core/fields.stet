@@ -31,9 +31,18 @@ pub fn id(text: Str, kind: Str = "") -> Value {
 pub fn field(name: Str, take value: Value) -> Field { Field { name, value } }
 
 pub fn summarize(take conversation: Value, fields: [Field]) -> Summary {
+  claim is_summary(result, old conversation, fields)
+
   var values = Map<Place, Value>(), occurrences = Map<Text, Size>()
   values[:conversation] = conversation
-  for each in fields {
+  for at, each in fields {
+    invariant values.get(:conversation) == conversation and not values.has(:reply)
+    invariant every name: Text {
+      (occurrences.get(name) else 0) == named(fields[..at], name).size
+    }
+
+    invariant has_fields(values, fields[..at])
+
     edit occurrence = occurrences.get_or_insert(each.name, 0)
     values[:field(each.name, occurrence)] = each.value
     occurrence += 1
@@ -45,6 +54,23 @@ pub fn summarize(take conversation: Value, fields: [Field]) -> Summary {
 pub fn Summary.ids(self) -> List<Id> {
   @values.filter_map((_, value) => if value is :id(found) { copy found } else { none })
 }
+
+// Whether a summary holds this key and these fields, and nothing else.
+pub spec fn is_summary(summary: Summary, conversation: Value, fields: [Field]) -> Bool {
+  summary.conversation == conversation
+    and not summary.values.has(:reply)
+    and has_fields(summary.values, fields)
+}
+
+spec fn has_fields(values: Map<Place, Value>, fields: [Field]) -> Bool {
+  every place: Place {
+    if place is :field(name, occurrence) {
+      values.get(place) == named(fields, name).get(occurrence)?.value
+    }
+  }
+}
+
+spec fn named(fields: [Field], name: Text) -> [Field] { fields.filter(each => each.name == name) }
 
 pub Id is Shown {
   fn text(self) -> Text {
