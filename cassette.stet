@@ -5,12 +5,12 @@ pub module
 
 import json { Json }
 import ./core/comparison
-import ./core/fields
+import ./core/fields { is_summary }
 import ./core/id_map
 import ./core/id_search { IdSearch }
 import ./core/id_swap { Rehearsal }
 import ./core/miss
-import ./core/player { Player }
+import ./core/player { Player, is_answer, is_refusal }
 import ./core/report
 import ./core/script { Step }
 
@@ -96,6 +96,15 @@ pub type Replay<Request: Owned, Reply: Owned + Copy> {
   player: Player,
   misses: List<Miss> = [],
 }
+  claim @player.script.steps.size == @recording.entries.size
+  claim @reply_texts.size == @recording.entries.size
+
+  // Each step stands for the entry in its position.
+  claim every at, entry in @recording.entries {
+    step = @player.script.steps[at]
+    is_summary(step.request, @conversation_of(entry.request), @fields_of(entry.request))
+      and step.is_repeatable == entry.is_repeatable
+  }
 
 // `fields_of` returns the parts of a request that are compared. Requests for which
 // `conversation_of` returns the same key have to arrive in their recorded order. `swap_ids` passes
@@ -106,6 +115,13 @@ pub fn Replay.new(
   take conversation_of: fn(Request) -> Value,
   take swap_ids: fn(edit Reply, edit IdSwap),
 ) -> Replay<Request, Reply> {
+  claim identical(result.recording, old recording)
+  claim identical(result.fields_of, old fields_of)
+    and identical(result.conversation_of, old conversation_of)
+    and identical(result.swap_ids, old swap_ids)
+  claim result.player.ids.fresh_for.is_empty() and result.misses.is_empty()
+  claim every at in 0..result.recording.entries.size { not result.player.script.is_used(at) }
+
   var steps = recording.entries.map(entry => Step {
     request: fields.summarize(conversation_of(entry.request), fields_of(entry.request)),
     is_repeatable: entry.is_repeatable,
@@ -127,12 +143,37 @@ pub fn Replay.new(
 // Returns the recorded reply to this request, with fresh identifiers. A refused request uses no
 // entry and pairs no identifiers, so the replay can go on.
 pub fn Replay.answer(edit self, request: Request) -> Reply fails Miss {
+  spec asked = old fields.summarize(@conversation_of(request), @fields_of(request))
+
+  claim identical(self, Replay { ..old self, player: @player, misses: @misses })
+
+  // The reply is that of an entry whose turn it was, and whose request is this one.
+  claim if succeeds {
+    identical(@misses, old @misses) and any position in 0..@recording.entries.size {
+      is_answer(old @player, @player, asked, position) and identical(result, @reply_at(position))
+    }
+  }
+
+  // A request is only refused if no entry could answer it, and then it's explained and listed.
+  claim if fails Miss(refusal) {
+    is_refusal(old @player, @player, asked)
+      and miss.explains(refusal, @player, asked)
+      and identical(@misses, old @misses + [refusal])
+  }
+
   summary = fields.summarize(@conversation_of(request), @fields_of(request))
   position = @player.play(summary) else {
     refusal = miss.explain(@player, summary)
     @misses.push(refusal)
     fail refusal
   }
+
+  @reply_at(position)
+}
+
+// Returns the reply of an entry that has answered, with its fresh identifiers.
+fn Replay.reply_at(self, position: Size) -> Reply {
+  require position < @recording.entries.size
 
   var reply = @recording.entries[position].reply
   reply_ids = @player.script.steps[position].reply_ids

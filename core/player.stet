@@ -33,42 +33,8 @@ pub fn Player.new(take steps: List<Step>) -> Player {
 
 // Uses the step that answers this request and returns its position, if there is one.
 pub fn Player.play(edit self, request: Summary) -> Size? {
-  claim identical(@script.steps, old @script.steps)
-  claim @ids.has_all(old @ids)
-  claim if result is none {
-    identical(@script, old @script) and identical(@ids, old @ids)
-  }
-
-  claim if result is some(position) {
-    (old @script).is_ready(position)
-      and is_same_request(@script.steps[position].request, request, @ids)
-      and every id in @script.steps[position].reply_ids { @ids.fresh_for.has(id) }
-  }
-
-  // Nothing is paired but the identifiers of this request and its reply.
-  claim if result is some(position) {
-    every id, fresh in @ids.fresh_for {
-      (old @ids).has(id, fresh) or brings(@script.steps[position], request, id, fresh)
-    }
-  }
-
-  // A new identifier that only the reply holds stands for itself.
-  claim if result is some(position) {
-    every id in @script.steps[position].reply_ids {
-      (old @ids).fresh_for.has(id) or holds(@script.steps[position].request, id) or @ids.has(id, id)
-    }
-  }
-
-  claim every at in 0..@script.steps.size {
-    @script.is_used(at) == (result == at or (old @script).is_used(at))
-  }
-
-  // No request is refused if a step could have answered it.
-  claim if result is none {
-    every at in 0..@script.steps.size {
-      not (@script.is_ready(at) and can_answer(@script.steps[at], request, @ids))
-    }
-  }
+  claim if result is some(position) { is_answer(old self, self, request, position) }
+  claim if result is none { is_refusal(old self, self, request) }
 
   found = try match @ids.recorded_value(request.conversation) {
     some(key) => @find_in(key, request)
@@ -181,6 +147,41 @@ fn Player.try_step(self, position: Size, request: Summary) -> Match? {
   if differences.is_empty() { Match { position, pairs } } else { none }
 }
 
+// Whether the step at `position` could answer the request, and `after` differs from `before` by
+// just that.
+pub spec fn is_answer(before: Player, after: Player, request: Summary, position: Size) -> Bool {
+  steps = before.script.steps
+  identical(after.script.steps, steps)
+    and before.script.is_ready(position)
+    and (every at in 0..steps.size {
+      after.script.is_used(at) == (at == position or before.script.is_used(at))
+    })
+    and is_same_request(steps[position].request, request, after.ids)
+    and pairs_just(steps[position], request, before.ids, after.ids)
+}
+
+// Whether no step could answer the request, and nothing was used or paired.
+pub spec fn is_refusal(before: Player, after: Player, request: Summary) -> Bool {
+  identical(after.script, before.script)
+    and identical(after.ids, before.ids)
+    and every at in 0..before.script.steps.size {
+      not (before.script.is_ready(at) and can_answer(before.script.steps[at], request, before.ids))
+    }
+}
+
+// Whether the earlier pairs are kept, and only this request's and reply's identifiers are added.
+// All of the reply's have a partner, and a new one that only the reply holds stands for itself.
+spec fn pairs_just(step: Step, request: Summary, before: IdMap, after: IdMap) -> Bool {
+  after.has_all(before)
+    and (every id, fresh in after.fresh_for {
+      before.has(id, fresh) or brings(step, request, id, fresh)
+    })
+    and every id in step.reply_ids {
+      after.fresh_for.has(id)
+        and (before.fresh_for.has(id) or holds(step.request, id) or after.has(id, id))
+    }
+}
+
 // Whether some way of pairing the new identifiers makes this the step's request, and leaves a
 // partner for each identifier in its reply.
 pub spec fn can_answer(step: Step, request: Summary, known: IdMap) -> Bool {
@@ -194,7 +195,7 @@ pub spec fn can_answer(step: Step, request: Summary, known: IdMap) -> Bool {
 }
 
 // Whether answering the request with this step is a reason to pair these two identifiers.
-pub spec fn brings(step: Step, request: Summary, id: Id, fresh: Id) -> Bool {
+spec fn brings(step: Step, request: Summary, id: Id, fresh: Id) -> Bool {
   share_a_place(step.request, request, id, fresh) or (fresh == id and step.reply_ids.has(id))
 }
 
