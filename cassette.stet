@@ -57,6 +57,11 @@ pub fn Recording.add(
   take reply: Reply,
   is_repeatable: Bool = false,
 ) {
+  claim identical(
+    @entries,
+    old @entries + [Entry { request: old request, reply: old reply, is_repeatable }],
+  )
+
   @entries.push(Entry { request, reply, is_repeatable })
 }
 
@@ -99,13 +104,6 @@ pub type Replay<Request: Owned, Reply: Owned + Copy> {
   claim @player.script.steps.size == @recording.entries.size
   claim @reply_texts.size == @recording.entries.size
 
-  // Each step stands for the entry in its position.
-  claim every at, entry in @recording.entries {
-    step = @player.script.steps[at]
-    is_summary(step.request, @conversation_of(entry.request), @fields_of(entry.request))
-      and step.is_repeatable == entry.is_repeatable
-  }
-
 // `fields_of` returns the parts of a request that are compared. Requests for which
 // `conversation_of` returns the same key have to arrive in their recorded order. `swap_ids` passes
 // each identifier in a recorded reply through the IdSwap, once, and stores the result in its place.
@@ -121,6 +119,13 @@ pub fn Replay.new(
     and identical(result.swap_ids, old swap_ids)
   claim result.player.ids.fresh_for.is_empty() and result.misses.is_empty()
   claim every at in 0..result.recording.entries.size { not result.player.script.is_used(at) }
+
+  // Each step stands for the entry in its position. `answer` changes neither.
+  claim every at, entry in result.recording.entries {
+    step = result.player.script.steps[at]
+    is_summary(step.request, result.conversation_of(entry.request), result.fields_of(entry.request))
+      and step.is_repeatable == entry.is_repeatable
+  }
 
   var steps = recording.entries.map(entry => Step {
     request: fields.summarize(conversation_of(entry.request), fields_of(entry.request)),
@@ -184,11 +189,18 @@ fn Replay.reply_at(self, position: Size) -> Reply {
 
 // Lists the entries that haven't been used so far, and the requests that were refused.
 pub fn Replay.report(self) -> Report {
+  claim report.lists_unused(result.unused, @player.script) and identical(result.misses, @misses)
+
   Report { unused: report.unused_steps(@player.script), misses: @misses }
 }
 
 // Fails with the report, unless every entry was used and no request was refused.
 pub fn Replay.finish(self) fails Report {
+  claim succeeds
+    == (@misses.is_empty()
+      and every at in 0..@recording.entries.size { @player.script.is_used(at) })
+  claim if fails Report(failed) { identical(failed, @report()) }
+
   outcome = @report()
   if not outcome.is_clean() { fail outcome }
 }
