@@ -127,6 +127,12 @@ pub fn Replay.new(
       and step.is_repeatable == entry.is_repeatable
   }
 
+  claim every at, entry in result.recording.entries {
+    if id_swap.rehearse(entry.reply, result.swap_ids, result.search) returns rehearsal {
+      result.player.script.steps[at].reply_ids == rehearsal.ids
+    }
+  }
+
   var steps = recording.entries.map(entry => Step {
     request: fields.summarize(conversation_of(entry.request), fields_of(entry.request)),
     is_repeatable: entry.is_repeatable,

@@ -42,6 +42,8 @@ pub fn for_reply(
 ) -> IdSwap {
   require every id in reply_ids { ids.fresh_for.has(id) }
 
+  claim every id in reply_ids { result.fresh_for.get(id) == ids.fresh_for.get(id) }
+
   fresh_for = Map.of(reply_ids, id => (id, ids.fresh_for[id]))
   IdSwap { search, fresh_for, recorded_texts }
 }
@@ -49,6 +51,21 @@ pub fn for_reply(
 // Returns what a recorded identifier is in this replay. One that no request has brought stays as it
 // was recorded, and later requests have to use it that way.
 pub fn IdSwap.fresh(edit self, recorded: Str, kind: Str = "") -> Text {
+  spec asked = Id { text: recorded, kind }
+
+  claim identical(self, IdSwap { ..old self, asked_for: @asked_for })
+  claim result
+    == if not recorded.is_empty() and @fresh_for.get(asked) is some(fresh) {
+      fresh.text
+    } else {
+      recorded
+    }
+
+  // A rehearsal notes each identifier that's asked for, with its kind.
+  claim every id: Id {
+    @asked_for.has(id) == ((old @asked_for).has(id) or (id == asked and not recorded.is_empty()))
+  }
+
   if recorded.is_empty() { return "" }
 
   id = Id { text: recorded, kind }
