@@ -62,6 +62,39 @@ fn run_shape(shape: Shape) {
   fail WrongReply { shape, number: -1, reply }
 }
 
+data WrongLinks {}
+
+fn link_fields(run: Text) -> List<Field> {
+  List.filled_by(entry_count, number => number).flat_map(number => [
+    field("user", id("{run}-user-{number}", "user")),
+    field("order", id("{run}-order-{number}", "order")),
+  ])
+}
+
+fn link_conversation(_run: Text) -> Value { exact("all") }
+
+fn links_for(run: Str) -> List<Text> {
+  List.filled_by(entry_count, number => "/{run}-user-{number}/{run}-order-{number}")
+}
+
+fn swap_links(edit links: List<Text>, edit ids: IdSwap) {
+  for kind in ["order", "user"] {
+    for edit link in links { link = ids.fresh_within(link, kind) }
+  }
+}
+
+// One reply holds many texts, and each of them is searched for two kinds.
+fn run_wide_reply() {
+  started = Clock.monotonic()
+  var recording = Recording<Text, List<Text>>.new()
+  recording.add("old", links_for("old"))
+  var replay = Replay.new(recording, link_fields, link_conversation, swap_links)
+  if replay.answer("new") != links_for("new") { fail WrongLinks {} }
+
+  Console.print("wide_reply: {Clock.monotonic() - started}")
+}
+
 fn main() {
   for shape in Shape.all { run_shape(shape) }
+  run_wide_reply()
 }

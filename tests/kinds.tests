@@ -90,6 +90,26 @@ fn swap_nested(edit text: Text, edit ids: IdSwap) {
   text = ids.fresh_within(ids.fresh_within(text, "order"), "user")
 }
 
+test "each reply is searched as it was recorded, and not as another was" {
+  first = ids_of("u1", "k1")
+  var replay = replay_of([(first, Text("k1")), (first, Text("u1/k1"))], swap_nested)
+  expect replay.answer(ids_of("u2", "u1")) == "u1"
+  expect replay.answer(ids_of("u2", "u1")) == "u2/u1"
+}
+
+// The rows are searched in the order of their fresh orders, which isn't the rehearsal's.
+fn swap_sorted(edit rows: List<Ids>, edit ids: IdSwap) {
+  for edit row in rows { row.order = ids.fresh(row.order, "order") }
+  rows.sort_by(row => row.order[..])
+  for edit row in rows { row.user = ids.fresh_within(row.user, "user") }
+}
+
+test "texts may be searched in an order that depends on the fresh identifiers" {
+  rows: List<Ids> = [ids_of("/u1", "k1"), ids_of("/nobody", "k2")]
+  var replay = replay_of([(ids_of("u1", "k1"), rows)], swap_sorted)
+  expect replay.answer(ids_of("u2", "k3")) == [ids_of("/nobody", "k2"), ids_of("/u2", "k3")]
+}
+
 test "a text that's the same for both kinds goes to the first one that changes it" {
   (fresh, expected) = each((ids_of("8", "9"), "9"), (ids_of("8", "7"), "8"))
   var replay = replay_of([(ids_of("7", "7"), Text("7"))], swap_nested)
