@@ -90,21 +90,45 @@ Loading and replaying 100,000 small entries takes about a second or less. A miss
 request with every entry, which at that size takes up to about 0.1 s.
 
 ## What's proved
-These are proved of the part that chooses an entry, given each request's fields and key.
+These are proved of the calls that you make, from `Replay.new` through `answer` to `finish`.
+- A request, recorded or new, is compared by just the key and the fields that your functions return
+  for it. `id` keeps its text and its kind, unless the text is empty.
 - No entry answers twice unless it's repeatable.
 - An entry answers only after all the earlier ones of its conversation, and never after a later one.
-- An entry only answers a request that has its fields and key, apart from fresh identifiers.
-- A recorded identifier keeps one fresh one for the whole replay, and no two share one.
+- An entry only answers a request that has its fields and key, apart from fresh identifiers of the
+  same kinds.
+- A recorded identifier is paired with one fresh one for the whole replay, and no two share one.
+- An answer pairs no identifiers but those of its request, and those that `swap_ids` asks for in its
+  recorded reply. A new one that only the reply holds is paired with itself.
 - A request is refused only if no entry could answer it under those rules, or answering would send
-  out a recorded identifier that's already another's fresh one. A refusal uses no entry and pairs no
-  identifiers.
-- No entry has fewer differences than the one that a miss calls closest.
-- The list of unused entries has each entry that never answered, once, and no others.
+  out a recorded identifier that's already another's fresh one. A refusal uses no entry, pairs no
+  identifiers, and is added to the report.
+- Each difference that a miss lists is real, and each field or key that differs is listed once.
+  Where a request's identifiers contradict each other, some are paired and the rest are listed.
+- No entry has fewer differences, counted that way, than the one that a miss calls closest. Ties go
+  as NOTES.md says, and the entry's `standing` is true.
+- The list of unused entries has each entry that never answered, once, and no others. `finish`
+  succeeds just when there are none and no request was refused.
+
+### Where the proofs stop
+- They say which entry answers, and stop where its reply is fetched and handed to your `swap_ids`.
+  It's proved that an `IdSwap` is built with the partners of the identifiers that it's given, and
+  that `fresh` returns the partner for its text and kind. Putting those together is only tested.
+- `Replay` is generic, so its claims are proved for the types and functions of the demo and of
+  test/large.stet, and for Int. The part that compares requests and chooses an entry never sees your
+  types, and is proved for all requests.
+- They're about calls that return, and don't rule out a panic.
+
+## What's checked as it runs
+- `fresh_within` panics if a fresh identifier adds what looks like a recorded one to a text that
+  `swap_ids` built from swapped parts. It doesn't notice if such a text has lost an identifier, as
+  when an order's id holds a user's and the user was swapped first.
 
 ## What's only tested
-- Collecting the fields and key from your functions, fetching the chosen entry's reply, and putting
-  the fresh identifiers in it. Whole replays are compared with a slow model on generated recordings.
-- Finding identifiers inside a text.
-- Which entry is chosen when several could answer, and which is closest in a tie.
-- Which fields a miss lists, and the wording of misses and reports.
-- `finish`, the report's list of misses, saving as JSON, and tasks that share a replay.
+- Fetching the chosen entry's reply, and putting the fresh identifiers in it. Whole replays, with
+  two kinds of identifier, are compared with a slow model on generated recordings.
+- All of `fresh_within`: finding identifiers inside a text, and swapping several kinds in one.
+- Which entry is chosen when several could answer.
+- The order of a miss's differences and of the unused entries, and the wording of misses and
+  reports.
+- Saving as JSON, and tasks that share a replay.
