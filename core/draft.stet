@@ -8,6 +8,8 @@ data Swap { start: Size, end: Size, fresh: Text, is_unchanged: Bool }
 pub fn Draft.new(recorded: Str) -> Draft { Draft { recorded } }
 
 pub fn Draft.swap(edit self, start: Size, end: Size, take fresh: Text) {
+  require @recorded.slice(start, end) is not none
+
   is_unchanged = fresh == @recorded[start..end]
   @swaps.push(Swap { start, end, fresh, is_unchanged })
 }
