@@ -37,7 +37,8 @@
 - A request is refused if its reply would send out a recorded identifier that's already the fresh
   one of another. Giving the two different kinds avoids that.
 - `fresh_within` only finds identifiers that some recorded request has. It never splits a run of
-  ASCII letters and digits, prefers the longest, and doesn't decode escapes such as `%2F`.
+  ASCII letters and digits, except after an escape such as `%2F`, `\n` or `\u003c`, and it prefers
+  the longest.
 - A text that goes through `fresh_within` once for each kind is searched as it was recorded. Where
   identifiers of two kinds overlap, the leftmost wins, and then the longest.
 - A miss only lists a clash in the entry's reply if the request has no differences, and then just

@@ -40,7 +40,7 @@ pub fn IdSearch.find_all(self, text: Str, kind: Str) -> List<(Size, Size)> {
 }
 
 fn Words.longest_at(self, text: Str, start: Size) -> Str? {
-  if is_inside_word(text, start) { return none }
+  if is_inside_word(text, start) and not ends_with_escape(text.bytes[..start]) { return none }
 
   for size in @sizes_descending {
     candidate = text.slice(start, start + size) else continue
@@ -55,3 +55,16 @@ fn is_inside_word(text: Str, at: Int) -> Bool {
 }
 
 fn is_word_byte(byte: u8) -> Bool { byte.is_letter() or byte.is_digit() }
+
+// An escape such as %2F, \n or \u003c ends with a letter or a digit, but doesn't begin a word.
+fn ends_with_escape(text: [u8]) -> Bool {
+  text.last_items(2) is ['\\', 'b' | 'f' | 'n' | 'r' | 't']
+    or ends_with_hex(text, "%", 2)
+    or ends_with_hex(text, "\\u", 4)
+}
+
+fn ends_with_hex(text: [u8], prefix: Str, digit_count: Size) -> Bool {
+  text.last_items(prefix.size + digit_count).strip_prefix(prefix) is some(digits)
+    and digits.size == digit_count
+    and digits.all(digit => digit.to_digit(16) is not none)
+}

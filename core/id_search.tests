@@ -22,6 +22,11 @@ expect marked(["a1"], "a12 ba1 a1_x") == "a12 ba1 [a1]_x"
 expect marked(["a", "a-1"], "a-1 a-12 a-2") == "[a-1] [a]-12 [a]-2"
 expect marked(["a-b", "b-c"], "a-b-c") == "[a-b]-c"
 expect marked(["a1", "é"], "注文a1をé") == "注文[a1]を[é]"
+
+expect marked(["1"], `%201 %2G1 %21 \n1 \x1 \u00201 \u0021`)
+  == `%20[1] %2G1 %21 \n[1] \x1 \u0020[1] \u0021`
+
+expect marked(["20", "ab12"], "%20x %ab12%") == "%20x %[ab12]%"
 expect marked([""], "a b") == "a b"
 expect marked([], "key") == "key"
 
