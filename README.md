@@ -120,6 +120,8 @@ These are proved of the calls that you make, from `Replay.new` through `answer` 
 - They're about calls that return, and don't rule out a panic.
 
 ## What's checked as it runs
+- `Replay.new` calls `swap_ids` on each reply with no identifier changed, to learn which it holds.
+  If it later asks for another that no request has brought yet, but one could, `answer` panics.
 - `fresh_within` panics if a fresh identifier adds what looks like a recorded one to a text that
   `swap_ids` built from swapped parts. It doesn't notice if such a text has lost an identifier, as
   when an order's id holds a user's and the user was swapped first.

@@ -96,7 +96,7 @@ pub type Replay<Request: Owned, Reply: Owned + Copy> {
   fields_of: fn(Request) -> List<Field>,
   conversation_of: fn(Request) -> Value,
   swap_ids: fn(edit Reply, edit IdSwap),
-  search: Frozen<IdSearch>,
+  search: IdSearch,
   reply_texts: List<List<Text>>,  // The `texts` of each entry's rehearsal.
   player: Player,
   misses: List<Miss> = [],
@@ -139,7 +139,7 @@ pub fn Replay.new(
   })
 
   // A reply may hold an identifier from any request, even a later one.
-  search = Frozen.of(IdSearch.new(steps.flat_map(step => step.request.ids())))
+  search = IdSearch.new(steps.flat_map(step => step.request.ids()))
   var reply_texts = List<List<Text>>()
   for at, entry in recording.entries {
     Rehearsal { ids, texts } = id_swap.rehearse(entry.reply, swap_ids, search)
@@ -186,11 +186,8 @@ pub fn Replay.answer(edit self, request: Request) -> Reply fails Miss {
 fn Replay.reply_at(self, position: Size) -> Reply {
   require position < @recording.entries.size
 
-  var reply = @recording.entries[position].reply
-  reply_ids = @player.script.steps[position].reply_ids
-  var swap = id_swap.for_reply(reply_ids, @reply_texts[position], @player.ids, @search)
-  @swap_ids(edit reply, edit swap)
-  reply
+  reply = @recording.entries[position].reply
+  id_swap.perform(reply, @swap_ids, @search, @reply_texts[position], @player.ids)
 }
 
 // Lists the entries that haven't been used so far, and the requests that were refused.

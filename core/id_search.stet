@@ -23,6 +23,10 @@ pub fn IdSearch.new(ids: [Id]) -> IdSearch {
   IdSearch { kinds }
 }
 
+pub fn IdSearch.has(self, text: Str, kind: Str) -> Bool {
+  @kinds.get(kind) is some(words) and words.texts.has(text)
+}
+
 // Returns the start and the end of each identifier of this kind, unless it's part of a longer run
 // of ASCII letters and digits. The longest wins where several start together, and none overlap.
 pub fn IdSearch.find_all(self, text: Str, kind: Str) -> List<(Size, Size)> {

@@ -11,8 +11,8 @@ import ./id_map { IdMap }
 import ./id_search { IdSearch }
 
 pub type IdSwap {
-  search: Frozen<IdSearch>,
-  fresh_for: Map<Id, Id> = Map(),
+  search: read IdSearch,
+  ids: read IdMap,
   asked_for: Set<Id> = Set(),
   recorded_texts: List<Text> = [],  // The rehearsal's `texts`.
   next_text: Size = 0,
@@ -26,26 +26,31 @@ pub data Rehearsal { ids: List<Id>, texts: List<Text> }
 pub fn rehearse<Reply: Owned + Copy>(
   reply: Reply,
   swap_ids: fn(edit Reply, edit IdSwap),
-  search: Frozen<IdSearch>,
+  search: IdSearch,
 ) -> Rehearsal {
-  var scratch = copy reply, swap = IdSwap { search }
+  ids = IdMap.new()
+  var scratch = copy reply, swap = IdSwap { search, ids }
   swap_ids(edit scratch, edit swap)
   Rehearsal { ids: swap.asked_for.keys(), texts: swap.recorded_texts }
 }
 
-// Returns a swap for a reply that holds `reply_ids`, all of which have been paired.
-pub fn for_reply(
-  reply_ids: [Id],
+// Returns a recorded reply with its fresh identifiers, once those of its rehearsal are paired.
+pub fn perform<Reply: Owned + Copy>(
+  recorded: Reply,
+  swap_ids: fn(edit Reply, edit IdSwap),
+  search: IdSearch,
   recorded_texts: [Text],
   ids: IdMap,
-  search: Frozen<IdSearch>,
-) -> IdSwap {
-  require every id in reply_ids { ids.fresh_for.has(id) }
+) -> Reply {
+  var reply = recorded, swap = IdSwap { search, ids, recorded_texts }
+  swap_ids(edit reply, edit swap)
 
-  claim every id in reply_ids { result.fresh_for.get(id) == ids.fresh_for.get(id) }
+  // This one would go out as it was recorded, and a later request could still give it a fresh one.
+  if swap.asked_for.any(id => not ids.fresh_for.has(id) and search.has(id.text, id.kind)) {
+    panic("swap_ids asked for an id that it skips when no id changes: have it ask every time")
+  }
 
-  fresh_for = Map.of(reply_ids, id => (id, ids.fresh_for[id]))
-  IdSwap { search, fresh_for, recorded_texts }
+  reply
 }
 
 // Returns what a recorded identifier is in this replay. One that no request has brought stays as it
@@ -55,7 +60,7 @@ pub fn IdSwap.fresh(edit self, recorded: Str, kind: Str = "") -> Text {
 
   claim identical(self, IdSwap { ..old self, asked_for: @asked_for })
   claim result
-    == if not recorded.is_empty() and @fresh_for.get(asked) is some(fresh) {
+    == if not recorded.is_empty() and @ids.fresh_for.get(asked) is some(fresh) {
       fresh.text
     } else {
       recorded
@@ -70,7 +75,7 @@ pub fn IdSwap.fresh(edit self, recorded: Str, kind: Str = "") -> Text {
 
   id = Id { text: recorded, kind }
   @asked_for.add(id)
-  if @fresh_for.get(id) is some(fresh) { fresh.text } else { recorded }
+  if @ids.fresh_for.get(id) is some(fresh) { fresh.text } else { recorded }
 }
 
 // Returns the text with `fresh` applied to each identifier of this kind that a recorded request
@@ -123,5 +128,7 @@ fn IdSwap.would_swap_twice(self, recorded: Str, text: Str, kind: Str) -> Bool {
 }
 
 fn IdSwap.has_put_in(self, word: Str) -> Bool {
-  @fresh_for.any((id, fresh) => fresh != id and @asked_for.has(id) and fresh.text.contains(word))
+  @asked_for.any(
+    id => @ids.fresh_for.get(id) is some(fresh) and fresh != id and fresh.text.contains(word)
+  )
 }
