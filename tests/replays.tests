@@ -3,6 +3,7 @@
 import cassette { Field, IdSwap, Recording, Replay, Value, exact, field, id }
 
 pub fn order(text: Str) -> Value { id(text, "order") }
+pub fn user(text: Str) -> Value { id(text, "user") }
 
 pub fn replay_of<Reply: Owned + Copy>(
   entries: [(List<Value>, Reply)],
