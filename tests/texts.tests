@@ -1,6 +1,6 @@
 // Checks which parts of a reply's text are taken for identifiers.
 
-import cassette { IdSwap, Value }
+import cassette { IdSwap, Value, id }
 import json
 import ./replays { order, replay_of, user }
 
@@ -54,4 +54,63 @@ test "a user can get a fresh identifier after a reply whose order had its number
   var replay = replay_of(entries, swap_kinds(_, _, both_kinds()))
   expect replay.answer([order("ord-50")]) == "/ord-50"
   expect replay.answer([user("43")]) == "/43"
+}
+
+// An identifier is one or two letters with a dash between them, so that they often overlap.
+type Letter = a | b | c
+type Kind = order | user | shop
+data Name { first: Letter, second: Letter?, kind: Kind }
+
+fn Name.letters(self) -> List<Letter> {
+  if @second is some(second) { [@first, second] } else { [@first] }
+}
+
+fn dashed(letters: [Letter]) -> Text { letters.map(letter => letter.name).join("-") }
+fn Name.recorded(self) -> Text { dashed(@letters()) }
+fn Name.fresh(self) -> Text { "<{@recorded()}>" }
+
+// Reads from the left, taking the longest name each time. Returns those, and the text with them
+// swapped.
+fn read_names(letters: [Letter], names: [Name]) -> (List<Name>, Text) {
+  var held = List<Name>(), parts = List<Text>(), at = 0
+  while at < letters.size {
+    here = names.filter(name => letters[at..].first_items(name.letters().size) == name.letters())
+    if here.max_by(name => name.letters().size) is some(name) {
+      held.push(name)
+      parts.push(name.fresh())
+      at += name.letters().size
+    } else {
+      parts.push(letters[at].name)
+      at += 1
+    }
+  }
+
+  (held, parts.join("-"))
+}
+
+test "a text holds just the identifiers that are met when it's read from the left" (
+  drawn: List<Name>,
+  letters: List<Letter>,
+) {
+  names = Map.of(drawn, name => (name.recorded(), name)).values()
+  (held, expected) = read_names(letters, names)
+  text = dashed(letters)
+  request = names.map(name => id(name.recorded(), name.kind.name))
+  kinds = Kind.all.map(kind => Text(kind.name))
+
+  var replay = replay_of([(request, text)], swap_kinds(_, _, kinds))
+  expect replay.answer(names.map(name => id(name.fresh(), name.kind.name))) == expected
+
+  // If the text goes out first, all the identifiers that it doesn't hold can still be fresh.
+  for name in names {
+    entries: List<(List<Value>, Text)> = [
+      ([], text),
+      ([id(name.recorded(), name.kind.name)], ""),
+      (request, ""),
+    ]
+    var early = replay_of(entries, swap_kinds(_, _, kinds))
+    expect early.answer([]) == text
+    _ = early.answer([id(name.fresh(), name.kind.name)]) catch _ {}
+    expect early.report().misses.is_empty() != held.has(name)
+  }
 }
