@@ -40,9 +40,10 @@
   ASCII letters and digits, except after an escape such as `%2F`, `\n` or `\u003c`, and it prefers
   the longest.
 - A text that goes through `fresh_within` once for each kind is searched as it was recorded. Where
-  identifiers of two kinds overlap, the leftmost wins, and then the longest.
+  identifiers of two kinds overlap, the leftmost wins, and then the longest. The text doesn't count
+  as holding the loser.
 - A miss only lists a clash in the entry's reply if the request has no differences, and then just
-  the first.
+  one.
 - A different conversation key counts as one difference. A tie for closest goes to the request's own
   conversation, then to an entry that's next, repeatable, waiting or used, in that order, and then to
   the earliest.

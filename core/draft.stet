@@ -1,33 +1,23 @@
-// Keeps a recorded text apart from the identifiers that go into it, so that more can be added
-// without searching those that are there already.
+// Keeps a recorded text apart from the identifiers that go into it, so that another kind can be
+// added without searching those that are there already.
 
-pub type Draft { pub readonly recorded: Text, swaps: List<Swap> = [] }
+import ./fields { Id }
+import ./id_search { IdSearch }
 
-data Swap { start: Size, end: Size, fresh: Text, is_unchanged: Bool }
+// `kinds` are those that the text has been searched for, in order.
+pub data Draft { recorded: Text, kinds: List<Text> = [] }
 
-pub fn Draft.new(recorded: Str) -> Draft { Draft { recorded } }
-
-pub fn Draft.swap(edit self, start: Size, end: Size, take fresh: Text) {
-  require @recorded.slice(start, end) is not none
-
-  is_unchanged = fresh == @recorded[start..end]
-  @swaps.push(Swap { start, end, fresh, is_unchanged })
-}
-
-// Where swaps overlap, the one that starts first wins, then the longest, and then the first that
-// was added and changes anything. The others are dropped.
-pub fn Draft.render(edit self) -> Text {
-  @swaps.sort_by(each => (each.start, -each.end, each.is_unchanged))
-
+// Returns the text with each identifier replaced. If one is of several kinds, the first kind that
+// changes it wins.
+pub fn Draft.render(self, search: IdSearch, fresh_for: fn(Id) -> Text) -> Text {
   var output = "", copied: Size = 0
-  @swaps.retain(each => {
-    if each.start < copied { return false }
-
-    output.add(@recorded[copied..each.start])
-    output.add(each.fresh)
-    copied = each.end
-    true
-  })
+  for (start, end) in search.find_all(@recorded, @kinds) {
+    word = @recorded[start..end]
+    choices = search.ids_for(word, @kinds).map(id => fresh_for(id))
+    output.add(@recorded[copied..start])
+    output.add(choices.first_where(choice => choice != word) else word)
+    copied = end
+  }
 
   output.add(@recorded[copied..])
   output

@@ -1,19 +1,23 @@
-fn rendered(recorded: Str, swaps: [(Size, Size, Str)]) -> Text {
-  var draft = Draft.new(recorded)
-  for (start, end, fresh) in swaps { draft.swap(start, end, fresh) }
-  draft.render()
+// Each identifier is of its own kind, and they're searched for in the order that they're given.
+fn rendered(recorded: Str, swaps: [(Str, Str)]) -> Text {
+  var fresh_for = Map<Id, Text>()
+  for at, (text, fresh) in swaps { fresh_for[Id { text, kind: "{at}" }] = fresh }
+
+  ids = fresh_for.keys()
+  draft = Draft { recorded, kinds: ids.map(id => id.kind) }
+  draft.render(IdSearch.new(ids), id => fresh_for[id])
 }
 
 expect rendered("a-b-c", []) == "a-b-c"
-expect rendered("a-b-c", [(4, 5, "a"), (0, 1, "cc")]) == "cc-b-a"
+expect rendered("a-b-c", [("c", "a"), ("a", "cc")]) == "cc-b-a"
 
 test "where swaps overlap, the leftmost wins, and then the longest" {
-  expect rendered("a-b-c", [(2, 5, "x"), (0, 3, "y")]) == "y-c"
-  expect rendered("a-b-c", [(0, 1, "x"), (0, 3, "y")]) == "y-c"
-  expect rendered("a-b-c", [(0, 1, "x"), (0, 3, "a-b")]) == "a-b-c"
+  expect rendered("a-b-c", [("b-c", "x"), ("a-b", "y")]) == "y-c"
+  expect rendered("a-b-c", [("a", "x"), ("a-b", "y")]) == "y-c"
+  expect rendered("a-b-c", [("a", "x"), ("a-b", "a-b")]) == "a-b-c"
 }
 
 test "of two swaps for the same part, the first that changes it wins" {
-  expect rendered("a", [(0, 1, "y"), (0, 1, "x")]) == "y"
-  expect rendered("a", [(0, 1, "a"), (0, 1, "x")]) == "x"
+  expect rendered("a", [("a", "y"), ("a", "x")]) == "y"
+  expect rendered("a", [("a", "a"), ("a", "x")]) == "x"
 }

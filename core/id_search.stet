@@ -27,25 +27,38 @@ pub fn IdSearch.has(self, text: Str, kind: Str) -> Bool {
   @kinds.get(kind) is some(words) and words.texts.has(text)
 }
 
-// Returns the start and the end of each identifier of this kind, unless it's part of a longer run
+// Returns the identifiers that have this text, in the order of their kinds.
+pub fn IdSearch.ids_for(self, text: Str, kinds: [Text]) -> List<Id> {
+  kinds.filter_map(kind => if @has(text, kind) { Id { text, kind } } else { none })
+}
+
+// Returns the identifiers that `find_all` finds.
+pub fn IdSearch.ids_in(self, text: Str, kinds: [Text]) -> List<Id> {
+  @find_all(text, kinds).flat_map(((start, end)) => @ids_for(text[start..end], kinds))
+}
+
+// Returns the start and the end of each identifier of these kinds, unless it's part of a longer run
 // of ASCII letters and digits. The longest wins where several start together, and none overlap.
-pub fn IdSearch.find_all(self, text: Str, kind: Str) -> List<(Size, Size)> {
-  words = @kinds.get(kind) else return []
+pub fn IdSearch.find_all(self, text: Str, kinds: [Text]) -> List<(Size, Size)> {
+  wanted: List<read Words> = kinds.filter_map(kind => @kinds.get(kind))
 
   var found = List<(Size, Size)>(), end: Size = 0
   for at in 0..text.size {
-    if at >= end and words.longest_at(text, at) is some(word) {
-      end = at + word.size
-      found.push((at, end))
+    if at < end or (is_inside_word(text, at) and not ends_with_escape(text.bytes[..at])) {
+      continue
     }
+
+    for words in wanted {
+      if words.longest_at(text, at) is some(word) { end = max(end, at + word.size) }
+    }
+
+    if end > at { found.push((at, end)) }
   }
 
   found
 }
 
 fn Words.longest_at(self, text: Str, start: Size) -> Str? {
-  if is_inside_word(text, start) and not ends_with_escape(text.bytes[..start]) { return none }
-
   for size in @sizes_descending {
     candidate = text.slice(start, start + size) else continue
     if not is_inside_word(text, start + size) and @texts.has(candidate) { return candidate }

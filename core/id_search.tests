@@ -1,12 +1,7 @@
 import ./draft { Draft }
 
 fn IdSearch.replace_all(self, text: Str, kind: Str, replacement: fn(Str) -> Text) -> Text {
-  var draft = Draft.new(text)
-  for (start, end) in @find_all(text, kind) {
-    draft.swap(start, end, replacement(text[start..end]))
-  }
-
-  draft.render()
+  Draft { recorded: text, kinds: [kind] }.render(self, id => replacement(id.text))
 }
 
 fn search_for(ids: [Str]) -> IdSearch { IdSearch.new(ids.map(text => Id { text })) }

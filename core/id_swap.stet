@@ -13,7 +13,9 @@ import ./id_search { IdSearch }
 pub type IdSwap {
   search: read IdSearch,
   ids: read IdMap,
-  asked_for: Set<Id> = Set(),
+  asked_for: Set<Id> = Set(),  // By `fresh`.
+  found: Set<Id> = Set(),  // By `fresh_within`, even if another kind's identifier covers it later.
+  kinds_by_text: Map<Text, List<Text>> = Map(),  // What each draft's text has been searched for.
   recorded_texts: List<Text> = [],  // The rehearsal's `texts`.
   next_text: Size = 0,
   drafts: Map<(Text, Text), Draft> = Map(),  // By the recorded text, and what it has become.
@@ -31,7 +33,7 @@ pub fn rehearse<Reply: Owned + Copy>(
   ids = IdMap.new()
   var scratch = copy reply, swap = IdSwap { search, ids }
   swap_ids(edit scratch, edit swap)
-  Rehearsal { ids: swap.asked_for.keys(), texts: swap.recorded_texts }
+  Rehearsal { ids: swap.held_ids(), texts: swap.recorded_texts }
 }
 
 // Returns a recorded reply with its fresh identifiers, once those of its rehearsal are paired.
@@ -46,7 +48,7 @@ pub fn perform<Reply: Owned + Copy>(
   swap_ids(edit reply, edit swap)
 
   // This one would go out as it was recorded, and a later request could still give it a fresh one.
-  if swap.asked_for.any(id => not ids.fresh_for.has(id) and search.has(id.text, id.kind)) {
+  if swap.held_ids().any(id => not ids.fresh_for.has(id) and search.has(id.text, id.kind)) {
     panic("swap_ids asked for an id that it skips when no id changes: have it ask every time")
   }
 
@@ -87,15 +89,30 @@ pub fn IdSwap.fresh(edit self, recorded: Str, kind: Str = "") -> Text {
 // panics where it would take one of their fresh identifiers for a recorded one.
 pub fn IdSwap.fresh_within(edit self, text: Str, kind: Str = "") -> Text {
   // Until an identifier has been asked for, every text is as it was recorded.
-  recorded = if @asked_for.is_empty() { Text(text) } else { @next_recorded_text(text) }
-  var draft = @draft_for(recorded, text, kind)
-  for (start, end) in @search.find_all(draft.recorded, kind) {
-    draft.swap(start, end, @fresh(draft.recorded[start..end], kind))
+  recorded = if @asked_for.is_empty() and @found.is_empty() {
+    Text(text)
+  } else {
+    @next_recorded_text(text)
   }
 
-  output = draft.render()
+  var draft = @draft_for(recorded, text, kind)
+  draft.kinds.push_unique(kind)
+  @kinds_by_text.get_or_insert(draft.recorded, []).push_unique(kind)
+  output = draft.render(@search, id => {
+    @found.add(id)
+    (@ids.fresh_for.get(id) else id).text
+  })
+
   if @next_text < @recorded_texts.size { @drafts[(recorded, output)] = draft }
   output
+}
+
+// Returns the identifiers that are in the reply. Which of them a text holds isn't known until it
+// has been searched for all its kinds, since user 42 may turn out to be part of order ord-42.
+fn IdSwap.held_ids(self) -> List<Id> {
+  var held = copy @asked_for
+  for text, kinds in @kinds_by_text { held.extend(@search.ids_in(text, kinds)) }
+  held.into_list()
 }
 
 // Returns what this call's text was in the rehearsal, or notes it if this is the rehearsal.
@@ -112,15 +129,15 @@ fn IdSwap.draft_for(self, recorded: Str, text: Str, kind: Str) -> Draft {
     panic("fresh_within would swap a fresh id again: pass it a recorded text, or its own result")
   }
 
-  Draft.new(text)
+  Draft { recorded: text }
 }
 
 // In a text that the user built from swapped parts, there's no telling where the fresh identifiers
 // are. That matters if one of them has added something that looks like a recorded identifier.
 fn IdSwap.would_swap_twice(self, recorded: Str, text: Str, kind: Str) -> Bool {
   var gained = Map<Text, Int>()
-  for (start, end) in @search.find_all(text, kind) { gained.increment(text[start..end]) }
-  for (start, end) in @search.find_all(recorded, kind) {
+  for (start, end) in @search.find_all(text, [kind]) { gained.increment(text[start..end]) }
+  for (start, end) in @search.find_all(recorded, [kind]) {
     gained.get_or_insert(recorded[start..end], 0) -= 1
   }
 
@@ -128,7 +145,6 @@ fn IdSwap.would_swap_twice(self, recorded: Str, text: Str, kind: Str) -> Bool {
 }
 
 fn IdSwap.has_put_in(self, word: Str) -> Bool {
-  @asked_for.any(
-    id => @ids.fresh_for.get(id) is some(fresh) and fresh != id and fresh.text.contains(word)
-  )
+  @asked_for.union(@found)
+    .any(id => @ids.fresh_for.get(id) is some(fresh) and fresh != id and fresh.text.contains(word))
 }
