@@ -1,6 +1,6 @@
 // Tries functions for `swap_ids` that don't do in a replay just what they did in its rehearsal.
 
-import ./replays { order, replay_of }
+import ./replays { order, replay_of, user }
 
 import cassette { IdSwap, Replay, Value }
 import sim
@@ -67,4 +67,37 @@ test "no identifier goes out that differs from its fresh one" (
   } else {
     expect reply == Receipt { order: "x", others: others.map(other => Text(other.fresh)) }
   }
+}
+
+fn swap_then_join(edit texts: List<Text>, edit ids: IdSwap, first: Str, later: List<Text>) {
+  var text = "see " + texts.map(part => ids.fresh_within(part, first)).join(" ")
+  for kind in later { text = ids.fresh_within(text, kind) }
+  texts = [text]
+}
+
+// Replays one entry, whose texts are swapped for one kind, joined, and then searched for others.
+fn joined(
+  recorded: List<Value>,
+  texts: List<Text>,
+  fresh: List<Value>,
+  first: Str,
+  later: List<Text>,
+) -> List<Text>? {
+  unless_panics(replay_of([(recorded, texts)], swap_then_join(_, _, first, later)), fresh)
+}
+
+test "a rebuilt text panics if its numbers have moved up by one" {
+  expect joined(["1", "2"].map(order), ["1", "2"], ["2", "3"].map(order), "order", ["order"])
+    is none
+}
+
+test "a rebuilt text panics if a part of its order was swapped as a user" {
+  expect joined([user("u1"), order("u1-k")], ["u1-k"], [user("u2"), order("k2")], "user", ["order"])
+    is none
+}
+
+test "a rebuilt text is checked for each kind that it's searched for" {
+  expect joined([user("u1"), order("k1")], ["k1"], [user("u2"), order("u1")], "order", [
+    "shop", "user",
+  ]) is none
 }
