@@ -2,7 +2,7 @@
 
 import ./replays { order, replay_of, user }
 
-import cassette { IdSwap, Replay, Value }
+import cassette { IdSwap, Replay, Value, id }
 import sim
 import tasks
 
@@ -100,4 +100,50 @@ test "a rebuilt text is checked for each kind that it's searched for" {
   expect joined([user("u1"), order("k1")], ["k1"], [user("u2"), order("u1")], "order", [
     "shop", "user",
   ]) is none
+}
+
+table Name    | recorded: Str | kind: Str {
+  first_order | "1"           | "order"
+  next_order  | "2"           | "order"
+  buyer       | "3"           | "user"
+  buyer_order | "3-k"         | "order"
+}
+
+// What each name is in a replay, in the table's order.
+table Run   | names: Str {
+  unrelated | "w x y z"
+  moved_up  | "2 3 4 4-k"
+  traded    | "2 1 3 k"
+  crossed   | "3 9 1 3-j"
+  displaced | "8 9 1 k"
+}
+
+fn Run.fresh(self, name: Name) -> Text { @names.words().list()[Int(name)] }
+fn Run.request(self) -> List<Value> { Name.all.map(name => id(@fresh(name), name.kind)) }
+fn recorded_request() -> List<Value> { Name.all.map(name => id(name.recorded, name.kind)) }
+
+type Handling = untouched | whole | as_user
+data Part { name: Name, handling: Handling }
+
+fn swap_parts(edit text: Text, edit ids: IdSwap, parts: List<Part>) {
+  swapped = parts.map(part => match part.handling {
+    :untouched => Text(part.name.recorded)
+    :whole => ids.fresh(part.name.recorded, part.name.kind)
+    :as_user => ids.fresh_within(part.name.recorded, "user")
+  })
+
+  text = ids.fresh_within(ids.fresh_within("see {swapped.join(" ")}", "order"), "user")
+}
+
+test "a rebuilt text is right, unless its identifiers could be mistaken and it panics" (
+  parts: List<Part>,
+  run: Run,
+) {
+  replay = replay_of([(recorded_request(), Text(""))], swap_parts(_, _, parts))
+  if unless_panics(replay, run.request()) is some(reply) {
+    expect reply == "see {parts.map(part => run.fresh(part.name)).join(" ")}"
+  } else {
+    expect parts.any(part => part.handling != :untouched)
+    expect run != :unrelated or parts.any(part => part.name == :buyer_order)
+  }
 }
