@@ -78,7 +78,7 @@ reply.url = ids.fresh_within(ids.fresh_within(reply.url, "order"), "user")
 ```
 
 Don't change the text between those calls, or build it from parts that were swapped already, since
-the package then loses track of what was put in. `answer` panics if it would take a fresh identifier
+the package then loses track of what was put in. `answer` panics if it could take a fresh identifier
 in such a text for a recorded one.
 
 Requests and replies can be of any type that owns its data, as long as replies can be copied. Only
@@ -122,9 +122,9 @@ These are proved of the calls that you make, from `Replay.new` through `answer` 
 ## What's checked as it runs
 - `Replay.new` calls `swap_ids` on each reply with no identifier changed, to learn which it holds.
   If it later asks for another that no request has brought yet, but one could, `answer` panics.
-- `fresh_within` panics if a fresh identifier adds what looks like a recorded one to a text that
-  `swap_ids` built from swapped parts. It doesn't notice if such a text has lost an identifier, as
-  when an order's id holds a user's and the user was swapped first.
+- In a text that `swap_ids` built from swapped parts, `answer` panics if it finds an identifier that
+  looks like a fresh one that was handed out, or if an identifier has gone that held a changed one,
+  as when an order's id holds a user's and the user was swapped first.
 
 ## What's only tested
 - Fetching the chosen entry's reply, and putting the fresh identifiers in it. Whole replays, with

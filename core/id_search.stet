@@ -23,6 +23,8 @@ pub fn IdSearch.new(ids: [Id]) -> IdSearch {
   IdSearch { kinds }
 }
 
+pub fn IdSearch.all_kinds(self) -> List<Text> { @kinds.keys() }
+
 pub fn IdSearch.has(self, text: Str, kind: Str) -> Bool {
   @kinds.get(kind) is some(words) and words.texts.has(text)
 }

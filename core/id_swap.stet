@@ -5,6 +5,7 @@
 // makes the reply. The rehearsal changes nothing, so it also shows what each text was in the
 // recording, which tells a recorded text from one that has had identifiers put in.
 
+import ./changes { Changes }
 import ./draft { Draft }
 import ./fields { Id }
 import ./id_map { IdMap }
@@ -14,15 +15,14 @@ pub type IdSwap {
   search: read IdSearch,
   ids: read IdMap,
   asked_for: Set<Id> = Set(),  // By `fresh`.
-  found: Set<Id> = Set(),  // By `fresh_within`, even if another kind's identifier covers it later.
+  changes: Changes,
   kinds_by_text: Map<Text, List<Text>> = Map(),  // What each draft's text has been searched for.
-  recorded_texts: List<Text> = [],  // The rehearsal's `texts`.
+  recorded_texts: List<Text> = [],               // The rehearsal's `texts`.
   next_text: Size = 0,
   drafts: Map<(Text, Text), Draft> = Map(),  // By the recorded text, and what it has become.
 }
 
-// The identifiers that `swap_ids` asks for in a reply, and the texts that it searches once it has
-// asked for one.
+// The identifiers that `swap_ids` asks for in a reply, and the texts that it searches.
 pub data Rehearsal { ids: List<Id>, texts: List<Text> }
 
 pub fn rehearse<Reply: Owned + Copy>(
@@ -31,7 +31,7 @@ pub fn rehearse<Reply: Owned + Copy>(
   search: IdSearch,
 ) -> Rehearsal {
   ids = IdMap.new()
-  var scratch = copy reply, swap = IdSwap { search, ids }
+  var scratch = copy reply, swap = IdSwap { search, ids, changes: Changes.new(search) }
   swap_ids(edit scratch, edit swap)
   Rehearsal { ids: swap.held_ids(), texts: swap.recorded_texts }
 }
@@ -44,7 +44,7 @@ pub fn perform<Reply: Owned + Copy>(
   recorded_texts: [Text],
   ids: IdMap,
 ) -> Reply {
-  var reply = recorded, swap = IdSwap { search, ids, recorded_texts }
+  var reply = recorded, swap = IdSwap { search, ids, recorded_texts, changes: Changes.new(search) }
   swap_ids(edit reply, edit swap)
 
   // This one would go out as it was recorded, and a later request could still give it a fresh one.
@@ -60,7 +60,7 @@ pub fn perform<Reply: Owned + Copy>(
 pub fn IdSwap.fresh(edit self, recorded: Str, kind: Str = "") -> Text {
   spec asked = Id { text: recorded, kind }
 
-  claim identical(self, IdSwap { ..old self, asked_for: @asked_for })
+  claim identical(self, IdSwap { ..old self, asked_for: @asked_for, changes: @changes })
   claim result
     == if not recorded.is_empty() and @ids.fresh_for.get(asked) is some(fresh) {
       fresh.text
@@ -77,7 +77,13 @@ pub fn IdSwap.fresh(edit self, recorded: Str, kind: Str = "") -> Text {
 
   id = Id { text: recorded, kind }
   @asked_for.add(id)
-  if @ids.fresh_for.get(id) is some(fresh) { fresh.text } else { recorded }
+  @partner_of(id)
+}
+
+fn IdSwap.partner_of(edit self, id: Id) -> Text {
+  fresh = @ids.fresh_for.get(id) else return id.text
+  @changes.add(id, fresh.text)
+  fresh.text
 }
 
 // Returns the text with `fresh` applied to each identifier of this kind that a recorded request
@@ -86,23 +92,21 @@ pub fn IdSwap.fresh(edit self, recorded: Str, kind: Str = "") -> Text {
 //
 // For a text that holds several kinds, pass the result of one call to the next as it is. What an
 // earlier call put in is then never searched. If you build a text from swapped parts instead, this
-// panics where it would take one of their fresh identifiers for a recorded one.
+// panics where it could take one of their fresh identifiers for a recorded one, or miss an
+// identifier that has had a part of it swapped.
 pub fn IdSwap.fresh_within(edit self, text: Str, kind: Str = "") -> Text {
-  // Until an identifier has been asked for, every text is as it was recorded.
-  recorded = if @asked_for.is_empty() and @found.is_empty() {
-    Text(text)
-  } else {
-    @next_recorded_text(text)
+  recorded = @next_recorded_text(text)
+
+  // A text that an earlier call returned carries on from that call's draft.
+  var draft: Draft = @drafts.get((recorded, text)) else Draft { recorded: text }
+  if draft.recorded != recorded and @changes.could_mislead(recorded, draft.recorded, kind) {
+    panic("fresh_within can't tell which ids are fresh: pass it a recorded text, or its own result")
   }
 
-  var draft = @draft_for(recorded, text, kind)
   draft.kinds.push_unique(kind)
   @kinds_by_text.get_or_insert(draft.recorded, []).push_unique(kind)
-  output = draft.render(@search, id => {
-    @found.add(id)
-    (@ids.fresh_for.get(id) else id).text
-  })
-
+  search = @search
+  output = draft.render(search, id => @partner_of(id))
   if @next_text < @recorded_texts.size { @drafts[(recorded, output)] = draft }
   output
 }
@@ -120,31 +124,4 @@ fn IdSwap.next_recorded_text(edit self, text: Str) -> Text {
   if @next_text == @recorded_texts.size { @recorded_texts.push(text) }
   @next_text += 1
   @recorded_texts[@next_text - 1]
-}
-
-// A text that an earlier call returned carries on from that call's draft.
-fn IdSwap.draft_for(self, recorded: Str, text: Str, kind: Str) -> Draft {
-  if not @drafts.is_empty() and @drafts.get((recorded, text)) is some(earlier) { return earlier }
-  if text != recorded and @would_swap_twice(recorded, text, kind) {
-    panic("fresh_within would swap a fresh id again: pass it a recorded text, or its own result")
-  }
-
-  Draft { recorded: text }
-}
-
-// In a text that the user built from swapped parts, there's no telling where the fresh identifiers
-// are. That matters if one of them has added something that looks like a recorded identifier.
-fn IdSwap.would_swap_twice(self, recorded: Str, text: Str, kind: Str) -> Bool {
-  var gained = Map<Text, Int>()
-  for (start, end) in @search.find_all(text, [kind]) { gained.increment(text[start..end]) }
-  for (start, end) in @search.find_all(recorded, [kind]) {
-    gained.get_or_insert(recorded[start..end], 0) -= 1
-  }
-
-  gained.any((word, count) => count > 0 and @has_put_in(word))
-}
-
-fn IdSwap.has_put_in(self, word: Str) -> Bool {
-  @asked_for.union(@found)
-    .any(id => @ids.fresh_for.get(id) is some(fresh) and fresh != id and fresh.text.contains(word))
 }
