@@ -147,3 +147,30 @@ test "a rebuilt text is right, unless its identifiers could be mistaken and it p
     expect run != :unrelated or parts.any(part => part.name == :buyer_order)
   }
 }
+
+data Row { order: Text, link: Text }
+
+// A service that lists rows by their orders would list the fresh ones in another order.
+fn swap_rows(edit rows: List<Row>, edit ids: IdSwap, kinds: List<Text>, sorts_before: Str) {
+  for edit row in rows { row.order = ids.fresh(row.order, "order") }
+  for kind in kinds {
+    if kind == sorts_before { rows.sort_by(row => row.order[..]) }
+    for edit row in rows { row.link = ids.fresh_within(row.link, kind) }
+  }
+}
+
+test "rows can be sorted by identifiers that have traded places" {
+  rows: List<Row> = [Row { order: "1", link: "/1" }, Row { order: "2", link: "/2" }]
+  var replay = replay_of([(recorded_request(), rows)], swap_rows(_, _, ["order"], "order"))
+  expect replay.answer(Run.traded.request()) == rows
+}
+
+test "a sorted row isn't taken for the swapped one before it" {
+  rows: List<Row> = [
+    Row { order: "0", link: "/1" },
+    Row { order: "1", link: "/1" },
+    Row { order: "2", link: "/2" },
+  ]
+  var replay = replay_of([(recorded_request(), rows)], swap_rows(_, _, ["order"], "order"))
+  expect replay.answer(Run.traded.request()).map(row => row.link) == ["/2", "/1", "/2"]
+}
