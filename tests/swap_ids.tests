@@ -174,3 +174,30 @@ test "a sorted row isn't taken for the swapped one before it" {
   var replay = replay_of([(recorded_request(), rows)], swap_rows(_, _, ["order"], "order"))
   expect replay.answer(Run.traded.request()).map(row => row.link) == ["/2", "/1", "/2"]
 }
+
+type Names = List<Name> where it.size <= 2
+data RowPlan { is_first: Bool, names: Names }
+
+fn planned_row(plan: RowPlan, text_of: fn(Name) -> Text) -> Row {
+  Row {
+    order: text_of(if plan.is_first { :first_order } else { :next_order }),
+    link: plan.names.map(name => "/{name.kind}s/{text_of(name)}").join(""),
+  }
+}
+
+test "sorted rows come out as if they were written with the fresh identifiers" (
+  plans: List<RowPlan>,
+  run: Run,
+) {
+  kinds: List<Text> = if each(true, false) { ["order", "user"] } else { ["user", "order"] }
+  rows = plans.map(plan => planned_row(plan, name => name.recorded))
+  replay = replay_of([(recorded_request(), rows)], swap_rows(_, _, kinds, each("order", "user")))
+  if unless_panics(replay, run.request()) is some(reply) {
+    expect reply == plans
+      .map(plan => planned_row(plan, name => run.fresh(name)))
+      .sorted_by(row => row.order[..])
+  } else {
+    // Equal links whose orders have traded places can look just like links that are searched twice.
+    expect run == :traded and Set.of(rows.map(row => row.link)).size < rows.size
+  }
+}
