@@ -10,6 +10,7 @@ import ./core/id_map
 import ./core/id_search { IdSearch }
 import ./core/id_swap { Rehearsal }
 import ./core/miss
+import ./core/origins { Search }
 import ./core/player { Player, is_answer, is_refusal }
 import ./core/report
 import ./core/script { Step }
@@ -97,12 +98,12 @@ pub type Replay<Request: Owned, Reply: Owned + Copy> {
   conversation_of: fn(Request) -> Value,
   swap_ids: fn(edit Reply, edit IdSwap),
   search: IdSearch,
-  reply_texts: List<List<Text>>,  // The `texts` of each entry's rehearsal.
+  rehearsed: List<List<Search>>,  // The `searches` of each entry's rehearsal.
   player: Player,
   misses: List<Miss> = [],
 }
   claim @player.script.steps.size == @recording.entries.size
-  claim @reply_texts.size == @recording.entries.size
+  claim @rehearsed.size == @recording.entries.size
 
 // `fields_of` returns the parts of a request that are compared. Requests for which
 // `conversation_of` returns the same key have to arrive in their recorded order. `swap_ids` passes
@@ -140,15 +141,15 @@ pub fn Replay.new(
 
   // A reply may hold an identifier from any request, even a later one.
   search = IdSearch.new(steps.flat_map(step => step.request.ids()))
-  var reply_texts = List<List<Text>>()
+  var rehearsed = List<List<Search>>()
   for at, entry in recording.entries {
-    Rehearsal { ids, texts } = id_swap.rehearse(entry.reply, swap_ids, search)
+    Rehearsal { ids, searches } = id_swap.rehearse(entry.reply, swap_ids, search)
     steps[at].reply_ids = ids
-    reply_texts.push(texts)
+    rehearsed.push(searches)
   }
 
   player = Player.new(steps)
-  Replay { recording, fields_of, conversation_of, swap_ids, search, reply_texts, player }
+  Replay { recording, fields_of, conversation_of, swap_ids, search, rehearsed, player }
 }
 
 // Returns the recorded reply to this request, with fresh identifiers. A refused request uses no
@@ -187,7 +188,7 @@ fn Replay.reply_at(self, position: Size) -> Reply {
   require position < @recording.entries.size
 
   reply = @recording.entries[position].reply
-  id_swap.perform(reply, @swap_ids, @search, @reply_texts[position], @player.ids)
+  id_swap.perform(reply, @swap_ids, @search, @rehearsed[position], @player.ids)
 }
 
 // Lists the entries that haven't been used so far, and the requests that were refused.

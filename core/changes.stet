@@ -21,6 +21,8 @@ pub fn Changes.add(edit self, recorded: Id, fresh: Str) {
 // Whether a search of `text` could take a fresh identifier for a recorded one, or miss one that has
 // had a part of it swapped. `recorded` is what the text was in the rehearsal.
 pub fn Changes.could_mislead(edit self, recorded: Str, text: Str, kind: Str) -> Bool {
+  if @changed.is_empty() { return false }
+
   while @unsearched.pop() is some(fresh) {
     for each in @search.all_kinds() { @lookalikes.extend(@search.ids_in(fresh, [each])) }
   }

@@ -7,6 +7,11 @@ import ./id_search { IdSearch }
 // `kinds` are those that the text has been searched for, in order.
 pub data Draft { recorded: Text, kinds: List<Text> = [] }
 
+pub fn Draft.with_kind(take self, kind: Str) -> Draft {
+  @kinds.push_unique(kind)
+  self
+}
+
 // Returns the text with each identifier replaced. If one is of several kinds, the first kind that
 // changes it wins.
 pub fn Draft.render(self, search: IdSearch, fresh_for: fn(Id) -> Text) -> Text {

@@ -1,29 +1,34 @@
 // Gives the user's function the fresh identifiers to put in a reply.
 //
-// That function runs twice for an entry. A rehearsal, when the replay is made, finds out which
-// identifiers the reply holds, so that they can be checked before the entry is used. The second run
-// makes the reply. The rehearsal changes nothing, so it also shows what each text was in the
+// That function runs more than once for an entry. A rehearsal, when the replay is made, finds out
+// which identifiers the reply holds, so that they can be checked before the entry is used. A later
+// run makes the reply. The rehearsal changes nothing, so it also shows what each text was in the
 // recording, which tells a recorded text from one that has had identifiers put in.
 
 import ./changes { Changes }
-import ./draft { Draft }
 import ./fields { Id }
 import ./id_map { IdMap }
 import ./id_search { IdSearch }
+import ./origins { Fit, InAnyOrder, InOrder, Search }
 
 pub type IdSwap {
   search: read IdSearch,
   ids: read IdMap,
-  asked_for: Set<Id> = Set(),  // By `fresh`.
+  origins: Origins,
   changes: Changes,
-  kinds_by_text: Map<Text, List<Text>> = Map(),  // What each draft's text has been searched for.
-  recorded_texts: List<Text> = [],               // The rehearsal's `texts`.
-  next_text: Size = 0,
-  drafts: Map<(Text, Text), Draft> = Map(),  // By the recorded text, and what it has become.
+  asked_for: Set<Id> = Set(),   // The calls of `fresh` so far.
+  searches: List<Search> = [],  // The calls of `fresh_within` so far.
+  fit: Fit = :exact,            // The worst of those searches.
 }
 
+type Origins = in_order(InOrder) | in_any_order(InAnyOrder)
+
 // The identifiers that `swap_ids` asks for in a reply, and the texts that it searches.
-pub data Rehearsal { ids: List<Id>, texts: List<Text> }
+pub data Rehearsal { ids: List<Id>, searches: List<Search> }
+
+fn IdSwap.new(search: IdSearch, ids: IdMap, take origins: Origins) -> IdSwap {
+  IdSwap { search, ids, origins, changes: Changes.new(search) }
+}
 
 pub fn rehearse<Reply: Owned + Copy>(
   reply: Reply,
@@ -31,9 +36,9 @@ pub fn rehearse<Reply: Owned + Copy>(
   search: IdSearch,
 ) -> Rehearsal {
   ids = IdMap.new()
-  var scratch = copy reply, swap = IdSwap { search, ids, changes: Changes.new(search) }
+  var scratch = copy reply, swap = IdSwap.new(search, ids, :in_order(InOrder.new([])))
   swap_ids(edit scratch, edit swap)
-  Rehearsal { ids: swap.held_ids(), texts: swap.recorded_texts }
+  Rehearsal { ids: swap.held_ids(), searches: swap.searches }
 }
 
 // Returns a recorded reply with its fresh identifiers, once those of its rehearsal are paired.
@@ -41,18 +46,39 @@ pub fn perform<Reply: Owned + Copy>(
   recorded: Reply,
   swap_ids: fn(edit Reply, edit IdSwap),
   search: IdSearch,
-  recorded_texts: [Text],
+  rehearsed: [Search],
   ids: IdMap,
 ) -> Reply {
-  var reply = recorded, swap = IdSwap { search, ids, recorded_texts, changes: Changes.new(search) }
+  var reply = recorded, swap = IdSwap.new(search, ids, :in_order(InOrder.new(rehearsed)))
   swap_ids(edit reply, edit swap)
 
-  // This one would go out as it was recorded, and a later request could still give it a fresh one.
-  if swap.held_ids().any(id => not ids.fresh_for.has(id) and search.has(id.text, id.kind)) {
-    panic("swap_ids asked for an id that it skips when no id changes: have it ask every time")
+  // The texts may have come in another order, as they do if they're sorted by fresh identifiers.
+  if swap.fit is not :exact {
+    var reordered = recorded
+    var retry = IdSwap.new(search, ids, :in_any_order(InAnyOrder.new(rehearsed)))
+    swap_ids(edit reordered, edit retry)
+    if retry.fit is :exact {
+      // If both runs explain the texts, nothing says which is right.
+      if swap.fit is :searched_twice { retry.fit = :misleading }
+      reply = reordered
+      swap = retry
+    }
   }
 
+  swap.panic_if_unsure(rehearsed)
   reply
+}
+
+fn IdSwap.panic_if_unsure(self, rehearsed: [Search]) {
+  if @fit is :misleading {
+    panic("fresh_within can't tell which ids are fresh: pass it recorded texts, in a fixed order")
+  }
+
+  // Such an id would go out as it was recorded, and a later request could give it a fresh one.
+  unchecked = if @searches == rehearsed { @asked_for.keys() } else { @held_ids() }
+  if unchecked.any(id => not @ids.fresh_for.has(id) and @search.has(id.text, id.kind)) {
+    panic("swap_ids asked for an id that it skips when no id changes: have it ask every time")
+  }
 }
 
 // Returns what a recorded identifier is in this replay. One that no request has brought stays as it
@@ -95,19 +121,24 @@ fn IdSwap.partner_of(edit self, id: Id) -> Text {
 // panics where it could take one of their fresh identifiers for a recorded one, or miss an
 // identifier that has had a part of it swapped.
 pub fn IdSwap.fresh_within(edit self, text: Str, kind: Str = "") -> Text {
-  recorded = @next_recorded_text(text)
-
-  // A text that an earlier call returned carries on from that call's draft.
-  var draft: Draft = @drafts.get((recorded, text)) else Draft { recorded: text }
-  if draft.recorded != recorded and @changes.could_mislead(recorded, draft.recorded, kind) {
-    panic("fresh_within can't tell which ids are fresh: pass it a recorded text, or its own result")
+  search = @search
+  ids = @ids
+  (earlier, fit) = match edit @origins {
+    :in_order(origins) => origins.trace(text, kind, edit @changes)
+    :in_any_order(origins) => origins.trace(text, kind, each => {
+      each.render(search, id => (ids.fresh_for.get(id) else id).text)
+    })
   }
 
-  draft.kinds.push_unique(kind)
-  @kinds_by_text.get_or_insert(draft.recorded, []).push_unique(kind)
-  search = @search
+  if Int(fit) > Int(@fit) { @fit = fit }
+  @searches.push(Search { text: earlier.recorded, kind })
+  draft = earlier.with_kind(kind)
   output = draft.render(search, id => @partner_of(id))
-  if @next_text < @recorded_texts.size { @drafts[(recorded, output)] = draft }
+  match edit @origins {
+    :in_order(origins) => origins.note(draft, output)
+    :in_any_order(origins) => origins.note(draft, output)
+  }
+
   output
 }
 
@@ -115,13 +146,9 @@ pub fn IdSwap.fresh_within(edit self, text: Str, kind: Str = "") -> Text {
 // has been searched for all its kinds, since user 42 may turn out to be part of order ord-42.
 fn IdSwap.held_ids(self) -> List<Id> {
   var held = copy @asked_for
-  for text, kinds in @kinds_by_text { held.extend(@search.ids_in(text, kinds)) }
-  held.into_list()
-}
+  for text, searches in @searches.group_by(each => each.text) {
+    held.extend(@search.ids_in(text, Set.of(searches.map(each => each.kind)).into_list()))
+  }
 
-// Returns what this call's text was in the rehearsal, or notes it if this is the rehearsal.
-fn IdSwap.next_recorded_text(edit self, text: Str) -> Text {
-  if @next_text == @recorded_texts.size { @recorded_texts.push(text) }
-  @next_text += 1
-  @recorded_texts[@next_text - 1]
+  held.into_list()
 }
