@@ -4,19 +4,24 @@ import cassette { Field, IdSwap, Recording, Replay, Value, exact, field, id }
 
 const entry_count = 100_000
 
-data Call { key: Value, item: Text, order: Text }
+// Each shape takes about a second, and minutes if the work grows with the square of its size.
+const time_limit = 30s
+
+data Call { key: Value, items: List<Text>, order: Text }
 
 table Shape           | is_reversed: Bool {
   one_conversation    | false
   named_conversations | true
   alike_sessions      | false
   distinct_sessions   | true
+  combined_sessions   | true
 }
 
+data TooSlow { shape: Shape }
 data WrongReply { shape: Shape, number: Int, reply: Text }
 
 fn call_fields(call: Call) -> List<Field> {
-  [field("item", exact(call.item)), field("order", id(call.order))]
+  call.items.map(item => field("item", exact(item))) + [field("order", id(call.order))]
 }
 
 fn call_conversation(call: Call) -> Value { call.key }
@@ -27,11 +32,17 @@ fn call_for(shape: Shape, number: Int, run: Str) -> Call {
   key = match shape {
     :one_conversation => exact("all")
     :named_conversations => exact("customer {number}")
-    :alike_sessions | :distinct_sessions => id("{run}-session-{number}")
+    :alike_sessions | :distinct_sessions | :combined_sessions => id("{run}-session-{number}")
   }
 
-  item: Text = if shape is :distinct_sessions { "item {number}" } else { "tea" }
-  Call { key, item, order: "{run}-order-{number}" }
+  // Combined sessions share each of their items with many others, but no two have the same list.
+  items: List<Text> = match shape {
+    :distinct_sessions => ["item {number}"]
+    :combined_sessions => number.zero_pad(5).char_list().map(digit => "{digit}")
+    else => ["tea"]
+  }
+
+  Call { key, items, order: "{run}-order-{number}" }
 }
 
 fn reply_for(number: Int, run: Str) -> Text { "{number}: see /orders/{run}-order-{number}" }
@@ -48,6 +59,7 @@ fn run_shape(shape: Shape) {
     number = if shape.is_reversed { entry_count - 1 - turn } else { turn }
     reply = replay.answer(call_for(shape, number, "new"))
     if reply != reply_for(number, "new") { fail WrongReply { shape, number, reply } }
+    if Clock.monotonic() - started > time_limit { fail TooSlow { shape } }
   }
 
   replay.finish()
