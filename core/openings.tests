@@ -34,3 +34,31 @@ test "only claimed conversations are dropped" {
   openings.drop_claimed(:anything, script.steps, ids)
   expect openings.positions(:anything) == [4, 3]
 }
+
+type Choice = tea | jam | user | order
+
+fn opening_with(key: Str, choices: [Choice]) -> Summary {
+  fields = choices.map(choice => match choice {
+    :tea | :jam => field("item", exact(choice.name))
+    :user | :order => field("item", id(key, choice.name))
+  })
+
+  summarize(id(key), fields)
+}
+
+test "a request is only compared with openings that differ from it in nothing but identifiers" (
+  recorded: List<List<Choice>>,
+  asked: List<Choice>,
+) {
+  positions = List.filled_by(recorded.size, at => Size(at))
+  script = Script.new(positions.map(at => Step {
+    request: opening_with("{at}", recorded[at]),
+    is_repeatable: false,
+  }))
+
+  openings = Openings.new(script)
+  for choices in recorded + [asked] {
+    expect openings.positions(openings.best_clue(opening_with("new", choices), IdMap.new()))
+      == positions.filter(at => recorded[at] == choices).reversed()
+  }
+}
