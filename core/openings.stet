@@ -3,21 +3,28 @@
 
 import ./fields { Place, Summary, Value }
 import ./id_map { IdMap }
+import ./outlines { Outlines }
 import ./script { Script, Step }
 
 // What's known about the recorded request that's being looked for.
-pub type Clue = anything | has(Place, Value)
+pub type Clue = outline(i128) | has(Place, Value)
 
 // The first steps of the conversations whose keys are identifiers, listed under each clue that they
 // fit. The earliest is last, so that it's cheap to drop.
-pub type Openings { by_clue: Map<Clue, List<Size>> }
+pub type Openings { pub readonly outlines: Outlines, by_clue: Map<Clue, List<Size>> }
 
 pub fn Openings.new(script: Script) -> Openings {
   claim every at in 0..script.steps.size {
     if is_opening(script, at) { result.lists(at, script.steps[at].request) }
   }
 
-  var openings = Openings { by_clue: Map() }
+  requests: List<read Summary> = script.first.filter_map((key, at) => if key is :id(_) {
+    script.steps[at].request
+  } else {
+    none
+  })
+
+  var openings = Openings { outlines: Outlines.new(requests), by_clue: Map() }
   for at, step in reverse script.steps {
     invariant every later in at..script.steps.size {
       if is_opening(script, later) { openings.lists(later, script.steps[later].request) }
@@ -33,13 +40,13 @@ pub fn Openings.new(script: Script) -> Openings {
 fn Openings.add(edit self, at: Size, request: Summary) {
   claim @lists(at, request) and @has_all(old self)
 
-  @add_under(:anything, at)
+  @add_under(@outline_clue(request), at)
   for place, value in request.values {
     invariant every done, its_value in request.values {
-      _rest.has(done) or @positions(:has(done, its_value)).has(at)
+      _rest.has(done) or its_value is :exact(_) or @positions(:has(done, its_value)).has(at)
     }
 
-    @add_under(:has(place, value), at)
+    if value is :id(_) { @add_under(:has(place, value), at) }
   }
 }
 
@@ -54,15 +61,20 @@ pub fn Openings.positions(self, clue: Clue) -> [Size] {
   if @by_clue.get(clue) is some(positions) { positions } else { [] }
 }
 
+pub fn Openings.outline_clue(self, request: Summary) -> Clue { :outline(@outlines.number(request)) }
+
 // Returns the clue from this request that leaves the fewest positions.
 pub fn Openings.best_clue(self, request: Summary, ids: IdMap) -> Clue {
-  claim result is :anything
+  claim result == @outline_clue(request)
     or (result is :has(place, recorded)
       and request.values.get(place) is some(value)
+      and value is :id(_)
       and ids.recorded_value(value) == recorded)
 
-  var best = Clue.anything
+  var best = @outline_clue(request)
   for place, value in request.values {
+    if value is :exact(_) { continue }  // The outline covers it.
+
     clue = Clue.has(place, ids.recorded_value(value) else continue)
     if @positions(clue).size < @positions(best).size { best = clue }
   }
@@ -73,6 +85,7 @@ pub fn Openings.best_clue(self, request: Summary, ids: IdMap) -> Clue {
 // Forgets the earliest positions for as long as they're claimed, so that a long run of sessions
 // that open alike isn't searched again for each one.
 pub fn Openings.drop_claimed(edit self, clue: Clue, steps: [Step], ids: IdMap) {
+  claim identical(@outlines, old @outlines)
   claim every other: Clue {
     every at in 0..steps.size {
       if is_unclaimed(steps[at].request.conversation, ids) and (old self).positions(other).has(at) {
@@ -98,12 +111,13 @@ pub spec fn is_opening(script: Script, at: Size) -> Bool {
 
 // Whether a position is listed under every clue that its request fits.
 pub spec fn Openings.lists(self, at: Size, request: Summary) -> Bool {
-  @positions(:anything).has(at)
-    and every place, value in request.values { @positions(:has(place, value)).has(at) }
+  @positions(@outline_clue(request)).has(at) and every place, value in request.values {
+    value is :exact(_) or @positions(:has(place, value)).has(at)
+  }
 }
 
 spec fn Openings.has_all(self, other: Openings) -> Bool {
-  every clue: Clue {
+  identical(@outlines, other.outlines) and every clue: Clue {
     every at: Size {
       if other.positions(clue).has(at) { @positions(clue).has(at) }
     }

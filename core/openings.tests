@@ -23,16 +23,19 @@ test "a request is narrowed down by its rarest value that's known" {
   expect openings.positions(openings.best_clue(opening(id("x"), "tea", "v9"), ids)) == [3, 0]
   expect openings.positions(openings.best_clue(opening(id("x"), "tea", "v2"), ids)) == [3]
   expect openings.positions(openings.best_clue(opening(id("x"), "egg", "v2"), ids)).is_empty()
-  expect openings.positions(openings.best_clue(summarize(id("x"), []), ids)) == [4, 3, 0]
+  expect openings.positions(openings.best_clue(summarize(id("x"), []), ids)).is_empty()
 }
 
 test "only claimed conversations are dropped" {
-  script = sample_script()
+  keys = [id("a"), id("a"), exact("named"), id("b"), id("c")]
+  script =
+    Script.new(keys.map(key => Step { request: opening(key, "tea", "u1"), is_repeatable: false }))
   var openings = Openings.new(script), ids = IdMap.new()
   ids.add(Id { text: "a" }, Id { text: "x" })
   ids.add(Id { text: "c" }, Id { text: "y" })
-  openings.drop_claimed(:anything, script.steps, ids)
-  expect openings.positions(:anything) == [4, 3]
+  clue = openings.outline_clue(opening(id("z"), "tea", "u1"))
+  openings.drop_claimed(clue, script.steps, ids)
+  expect openings.positions(clue) == [4, 3]
 }
 
 type Choice = tea | jam | user | order

@@ -7,6 +7,7 @@ import ./comparison {
 import ./fields { Id, Place, Summary, Value }
 import ./id_map { IdMap }
 import ./openings { Openings, is_opening, is_unclaimed }
+import ./outlines { is_same_outline, numbers_agree }
 import ./script { Script, Step, is_in }
 
 pub type Player { pub readonly script: Script, pub readonly ids: IdMap, openings: Openings }
@@ -119,6 +120,7 @@ fn Player.find_opening(edit self, request: Summary) -> Match? {
   } by {
     if @script.is_ready(at) and can_answer(@script.steps[at], request, @ids) {
       known_values_agree(@script.steps[at], request, @ids)
+      numbers_agree(@openings.outlines, @script.steps[at].request, request)
       prove is_unclaimed(@script.steps[at].request.conversation, @ids)
       prove is_opening(@script, at)
     }
@@ -206,6 +208,7 @@ spec fn holds(request: Summary, id: Id) -> Bool {
 proof fn known_values_agree(step: Step, request: Summary, known: IdMap) {
   require can_answer(step, request, known)
 
+  claim is_same_outline(step.request, request)
   claim every place, value in request.values {
     step.request.values.get(place) is some(recorded) and match known.recorded_value(value) {
       some(expected) => recorded == expected
