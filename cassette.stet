@@ -11,7 +11,7 @@ import ./core/id_search { IdSearch }
 import ./core/id_swap { Rehearsal }
 import ./core/miss
 import ./core/origins { Search }
-import ./core/player { Player, is_answer, is_refusal }
+import ./core/player { Player, is_answer, is_first_choice, is_refusal }
 import ./core/report
 import ./core/script { Step }
 
@@ -162,7 +162,9 @@ pub fn Replay.answer(edit self, request: Request) -> Reply fails Miss {
   // The reply is that of an entry whose turn it was, and whose request is this one.
   claim if succeeds {
     identical(@misses, old @misses) and any position in 0..@recording.entries.size {
-      is_answer(old @player, @player, asked, position) and identical(result, @reply_at(position))
+      is_answer(old @player, @player, asked, position)
+        and is_first_choice(old @player, asked, position)
+        and identical(result, @reply_at(position))
     }
   }
 

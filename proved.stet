@@ -1,7 +1,10 @@
 // Laws about a whole replay. This file is only here for its proofs, and can't be imported.
 
 import ./core/comparison { is_same_request }
-import ./core/fields { Summary }
+import ./core/fields { Id, Summary }
+import ./core/id_map { IdMap }
+import ./core/id_search { IdSearch }
+import ./core/id_swap { IdSwap, perform, rehearse }
 import ./core/player { Player }
 import ./core/script { Step }
 
@@ -53,4 +56,17 @@ spec fn is_orderly(history: [Answered], steps: [Step]) -> Bool {
       }
     }
   }
+}
+
+fn swap_one(edit reply: Id, edit ids: IdSwap) { reply.text = ids.fresh(reply.text, reply.kind) }
+
+// Rehearses a reply that's one identifier, and then makes it.
+pub fn carry(recorded: Id, search: IdSearch, ids: IdMap) -> (List<Id>, Id) {
+  require not recorded.text.is_empty() and ids.fresh_for.has(recorded)
+
+  claim every id: Id { result.0.has(id) == (id == recorded) }
+  claim result.1.text == ids.fresh_for[recorded].text
+
+  rehearsal = rehearse(recorded, swap_one, search)
+  (rehearsal.ids, perform(recorded, swap_one, search, rehearsal.searches, ids))
 }

@@ -145,9 +145,18 @@ pub fn IdSwap.fresh_within(edit self, text: Str, kind: Str = "") -> Text {
 // Returns the identifiers that are in the reply. Which of them a text holds isn't known until it
 // has been searched for all its kinds, since user 42 may turn out to be part of order ord-42.
 fn IdSwap.held_ids(self) -> List<Id> {
+  var kinds_by_text = Map<Text, List<Text>>()
+  for each in @searches {
+    invariant if @searches.is_empty() { kinds_by_text.is_empty() }
+
+    kinds_by_text.get_or_insert(each.text, []).push_unique(each.kind)
+  }
+
   var held = copy @asked_for
-  for text, searches in @searches.group_by(each => each.text) {
-    held.extend(@search.ids_in(text, Set.of(searches.map(each => each.kind)).into_list()))
+  for text, kinds in kinds_by_text {
+    invariant if kinds_by_text.is_empty() { identical(held, @asked_for) }
+
+    held.extend(@search.ids_in(text, kinds))
   }
 
   held.into_list()

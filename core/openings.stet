@@ -14,6 +14,7 @@ pub type Clue = outline(i128) | has(Place, Value)
 pub type Openings { pub readonly outlines: Outlines, by_clue: Map<Clue, List<Size>> }
 
 pub fn Openings.new(script: Script) -> Openings {
+  claim result.is_tidy(script)
   claim every at in 0..script.steps.size {
     if is_opening(script, at) { result.lists(at, script.steps[at].request) }
   }
@@ -26,6 +27,7 @@ pub fn Openings.new(script: Script) -> Openings {
 
   var openings = Openings { outlines: Outlines.new(requests), by_clue: Map() }
   for at, step in reverse script.steps {
+    invariant openings.is_tidy(script) and openings.starts_from(at)
     invariant every later in at..script.steps.size {
       if is_opening(script, later) { openings.lists(later, script.steps[later].request) }
     }
@@ -39,9 +41,11 @@ pub fn Openings.new(script: Script) -> Openings {
 
 fn Openings.add(edit self, at: Size, request: Summary) {
   claim @lists(at, request) and @has_all(old self)
+  claim @stays_tidy(old self, at)
 
   @add_under(@outline_clue(request), at)
   for place, value in request.values {
+    invariant @stays_tidy(old self, at)
     invariant every done, its_value in request.values {
       _rest.has(done) or its_value is :exact(_) or @positions(:has(done, its_value)).has(at)
     }
@@ -52,6 +56,7 @@ fn Openings.add(edit self, at: Size, request: Summary) {
 
 fn Openings.add_under(edit self, clue: Clue, at: Size) {
   claim @positions(clue).has(at) and @has_all(old self)
+  claim @stays_tidy(old self, at)
 
   @by_clue.get_or_insert(clue, []).push(at)
 }
@@ -86,6 +91,10 @@ pub fn Openings.best_clue(self, request: Summary, ids: IdMap) -> Clue {
 // that open alike isn't searched again for each one.
 pub fn Openings.drop_claimed(edit self, clue: Clue, steps: [Step], ids: IdMap) {
   claim identical(@outlines, old @outlines)
+  claim every script: Script {
+    if (old self).is_tidy(script) { @is_tidy(script) }
+  }
+
   claim every other: Clue {
     every at in 0..steps.size {
       if is_unclaimed(steps[at].request.conversation, ids) and (old self).positions(other).has(at) {
@@ -113,6 +122,29 @@ pub spec fn is_opening(script: Script, at: Size) -> Bool {
 pub spec fn Openings.lists(self, at: Size, request: Summary) -> Bool {
   @positions(@outline_clue(request)).has(at) and every place, value in request.values {
     value is :exact(_) or @positions(:has(place, value)).has(at)
+  }
+}
+
+// Whether each list holds nothing but openings, from the latest to the earliest.
+pub spec fn Openings.is_tidy(self, script: Script) -> Bool {
+  every clue: Clue {
+    every i, at in @positions(clue) {
+      is_opening(script, at) and every later in @positions(clue)[..i] { later >= at }
+    }
+  }
+}
+
+spec fn Openings.stays_tidy(self, before: Openings, at: Size) -> Bool {
+  every script: Script {
+    if before.is_tidy(script) and before.starts_from(at) and is_opening(script, at) {
+      @is_tidy(script) and @starts_from(at)
+    }
+  }
+}
+
+spec fn Openings.starts_from(self, first: Int) -> Bool {
+  every clue: Clue {
+    every at in @positions(clue) { at >= first }
   }
 }
 

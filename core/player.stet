@@ -22,6 +22,8 @@ pub type Player { pub readonly script: Script, pub readonly ids: IdMap, openings
     }
   }
 
+  claim @openings.is_tidy(@script)
+
 data Match { position: Size, pairs: IdMap }
 
 pub fn Player.new(take steps: List<Step>) -> Player {
@@ -35,6 +37,7 @@ pub fn Player.new(take steps: List<Step>) -> Player {
 // Uses the step that answers this request and returns its position, if there is one.
 pub fn Player.play(edit self, request: Summary) -> Size? {
   claim if result is some(position) { is_answer(old self, self, request, position) }
+  claim if result is some(position) { is_first_choice(old self, request, position) }
   claim if result is none { is_refusal(old self, self, request) }
 
   found = try match @ids.recorded_value(request.conversation) {
@@ -81,6 +84,17 @@ pub fn Player.compare_with(self, position: Size, request: Summary) -> Comparison
 }
 
 fn Player.find_in(self, key: Value, request: Summary) -> Match? {
+  claim if result is some(found) {
+    is_in(@script.steps, found.position, key) and every at in 0..@script.steps.size {
+      if is_in(@script.steps, at, key)
+          and @script.is_ready(at)
+          and not @script.is_used(at)
+          and can_answer(@script.steps[at], request, @ids) {
+        found.position == at
+      }
+    }
+  }
+
   claim if result is some(found) { @is_match(found, request) }
   claim if result is none {
     every at in 0..@script.steps.size {
@@ -101,6 +115,7 @@ fn Player.find_opening(edit self, request: Summary) -> Match? {
   proved require @ids.recorded_value(request.conversation) is none
 
   claim identical(@script, old @script) and identical(@ids, old @ids)
+  claim if result is some(found) { is_first_choice(self, request, found.position) }
   claim if result is some(found) { @is_match(found, request) }
   claim if result is none {
     every at in 0..@script.steps.size {
@@ -142,7 +157,7 @@ fn Player.find_opening(edit self, request: Summary) -> Match? {
 fn Player.try_step(self, position: Size, request: Summary) -> Match? {
   proved require @script.is_ready(position)
 
-  claim if result is some(found) { @is_match(found, request) }
+  claim if result is some(found) { @is_match(found, request) and found.position == position }
   claim if can_answer(@script.steps[position], request, @ids) { result is not none }
 
   Comparison { differences, pairs } = @compare_with(position, request)
@@ -160,6 +175,18 @@ pub spec fn is_answer(before: Player, after: Player, request: Summary, position:
     })
     and is_same_request(steps[position].request, request, after.ids)
     and pairs_just(steps[position], request, before.ids, after.ids)
+}
+
+// Whether each other unused step that could answer comes later, and none loses to a repeat.
+pub spec fn is_first_choice(player: Player, request: Summary, position: Size) -> Bool {
+  script = player.script
+  position < script.steps.size and every at in 0..script.steps.size {
+    if script.is_ready(at)
+        and not script.is_used(at)
+        and can_answer(script.steps[at], request, player.ids) {
+      not script.is_used(position) and position <= at
+    }
+  }
 }
 
 // Whether no step could answer the request, and nothing was used or paired.
