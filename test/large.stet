@@ -4,7 +4,7 @@ import cassette { Field, IdSwap, Recording, Replay, Value, exact, field, id }
 
 const entry_count = 100_000
 
-// Each shape takes about a second, and minutes if the work grows with the square of its size.
+// Each shape takes a second or two, and minutes if the work grows with the square of its size.
 const time_limit = 30s
 
 data Call { key: Value, items: List<Text>, order: Text }
@@ -106,7 +106,34 @@ fn run_wide_reply() {
   Console.print("wide_reply: {Clock.monotonic() - started}")
 }
 
+fn sorted_ids(run: Text) -> List<Text> {
+  List.filled_by(entry_count, number => "{run}-{number.zero_pad(6)}")
+}
+
+fn sorted_fields(orders: List<Text>) -> List<Field> {
+  orders.map(order => field("order", id(order)))
+}
+
+fn sorted_conversation(_orders: List<Text>) -> Value { exact("all") }
+
+fn swap_sorted(edit links: List<Text>, edit ids: IdSwap) {
+  rows = links.map(link => (ids.fresh(link), copy link)).sorted()
+  links = rows.map(row => ids.fresh_within(row.1))
+}
+
+// The fresh links sort the other way round, so none is searched at its rehearsal's turn.
+fn run_sorted_reply() {
+  started = Clock.monotonic()
+  var recording = Recording<List<Text>, List<Text>>.new()
+  recording.add(sorted_ids("old"), sorted_ids("old"))
+  var replay = Replay.new(recording, sorted_fields, sorted_conversation, swap_sorted)
+  if replay.answer(sorted_ids("new").reversed()) != sorted_ids("new") { fail WrongLinks {} }
+
+  Console.print("sorted_reply: {Clock.monotonic() - started}")
+}
+
 fn main() {
   for shape in Shape.all { run_shape(shape) }
   run_wide_reply()
+  run_sorted_reply()
 }

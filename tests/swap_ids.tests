@@ -201,3 +201,27 @@ test "sorted rows come out as if they were written with the fresh identifiers" (
     expect run == :traded and Set.of(rows.map(row => row.link)).size < rows.size
   }
 }
+
+fn swap_twice(edit links: List<Text>, edit ids: IdSwap) {
+  for edit link in links {
+    link = ids.fresh_within(ids.fresh_within(link, "order"), "order")
+  }
+}
+
+test "texts that are searched twice for one kind panic only if they look like sorted ones" {
+  links: List<Text> = ["/1", "/2"]
+  replay = replay_of([(recorded_request(), links)], swap_twice)
+  expect unless_panics(replay, Run.moved_up.request()) is some(["/2", "/3"])
+  expect unless_panics(replay, Run.traded.request()) is none
+}
+
+test "sorted texts panic if a swapped order looks just like a recorded user" {
+  // The first two links become equal, and the last one shows that they've moved.
+  rows: List<Row> = [
+    Row { order: "1", link: "/3-k" },
+    Row { order: "2", link: "/3" },
+    Row { order: "11", link: "/" },
+  ]
+  replay = replay_of([(recorded_request(), rows)], swap_rows(_, _, ["order", "user"], "user"))
+  expect unless_panics(replay, [order("9"), order("8"), user("4"), order("3")]) is none
+}
