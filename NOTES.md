@@ -17,6 +17,15 @@
 - **What if a text holds an identifier that was recorded under two kinds, such as user 7 and order
   7?** Nothing says which is meant, so when the text is searched for both, the first kind that
   changes it wins. Such a reply has to be taken apart, with each part passed under its own kind.
+- **May `fresh_within` take all of a text's kinds in one call, in place of one call for each?** That
+  would break callers, so it doesn't yet. Until then it has to work out whether a text is recorded
+  or swapped, and that's wrong with no warning in two known cases. One is a list that's reordered
+  between two kinds' calls, so that only equal texts move, such as a fresh order 5 and a recorded
+  user 5. The other is identifiers that have traded places and are passed through twice for one
+  kind.
+- **Should an identifier be found where it's escaped itself, as `a/b` is in `a%2Fb`?** Taken as no,
+  since nothing says how to escape the fresh one. It goes out as recorded, as does one that follows
+  a double escape such as `%252F`. `swap_ids` has to decode such a text first.
 
 ## Rules that always hold
 1. No recorded reply is given twice, unless I marked it repeatable.
@@ -30,7 +39,8 @@
 6. The final report lists exactly the entries that were never used.
 
 ## Other rules
-- If a request matches both a repeatable entry and the next one of its conversation, it gets the next.
+- If a request matches both a repeatable entry and the next one of its conversation, it gets the
+  next.
 - A repeatable entry that never answered counts as unused.
 - The order of fields only matters among those with the same name. The second is shown as `name[1]`.
 - An empty identifier is compared exactly, so code that forgot to generate one is refused.
@@ -45,5 +55,5 @@
 - A miss only lists a clash in the entry's reply if the request has no differences, and then just
   one.
 - A different conversation key counts as one difference. A tie for closest goes to the request's own
-  conversation, then to an entry that's next, repeatable, waiting or used, in that order, and then to
-  the earliest.
+  conversation, then to an entry that's next, repeatable, waiting or used, in that order, and then
+  to the earliest.

@@ -78,16 +78,23 @@ reply.url = ids.fresh_within(ids.fresh_within(reply.url, "order"), "user")
 ```
 
 Don't change the text between those calls, or build it from parts that were swapped already, since
-the package then loses track of what was put in. `answer` panics if it could take a fresh identifier
-in such a text for a recorded one.
+the package then loses track of what was put in. `answer` panics if it sees that it could take a
+fresh identifier in such a text for a recorded one.
+
+`swap_ids` runs more than once for a reply, the first time with no identifier changed. Have it ask
+for the same identifiers every time, and never pass one through twice for the same kind, since
+that can swap it twice unnoticed. It may sort by the fresh ones, but should take each text through
+all its kinds before it moves it.
 
 Requests and replies can be of any type that owns its data, as long as replies can be copied. Only
 saving a recording as JSON needs them to be `Json`. The package uses no ports, so you store the
 recording yourself. It holds whatever you add, so take passwords and tokens out first. Tasks can
 share a replay through a `shared type`, as in tests/tasks.tests.
 
-Loading and replaying 100,000 small entries takes about a second or less. A miss compares the
-request with every entry, which at that size takes up to about 0.1 s.
+Loading and replaying 100,000 small entries takes a second or two. A miss compares the request with
+every entry, which at that size takes about 0.2 s, or 8 s if the request holds a megabyte. A new
+conversation key is compared with the sessions that open with the same exact fields, earliest first,
+so it's slow if thousands of those can't take it because of their identifiers.
 
 ## What's proved
 These are proved of the calls that you make, from `Replay.new` through `answer` to `finish`.
@@ -97,9 +104,10 @@ These are proved of the calls that you make, from `Replay.new` through `answer` 
 - An entry answers only after all the earlier ones of its conversation, and never after a later one.
 - An entry only answers a request that has its fields and key, apart from fresh identifiers of the
   same kinds.
+- If several entries could answer, an unused one goes before a repeat, and then the earliest.
 - A recorded identifier is paired with one fresh one for the whole replay, and no two share one.
-- An answer pairs no identifiers but those of its request, and those that `swap_ids` asks for in its
-  recorded reply. A new one that only the reply holds is paired with itself.
+- An answer pairs no identifiers but those of its request, and those that were found in its recorded
+  reply. A new one that only the reply holds is paired with itself.
 - A request is refused only if no entry could answer it under those rules, or answering would send
   out a recorded identifier that's already another's fresh one. A refusal uses no entry, pairs no
   identifiers, and is added to the report.
@@ -112,8 +120,9 @@ These are proved of the calls that you make, from `Replay.new` through `answer` 
 
 ### Where the proofs stop
 - They say which entry answers, and stop where its reply is fetched and handed to your `swap_ids`.
-  It's proved that an `IdSwap` is built with the partners of the identifiers that it's given, and
-  that `fresh` returns the partner for its text and kind. Putting those together is only tested.
+  It's proved that `fresh` returns the partner for its text and kind, and that a reply which is a
+  single identifier is found to hold just that one, and comes out as its partner. For other replies,
+  finding their identifiers and putting the fresh ones in is only tested.
 - `Replay` is generic, so its claims are proved for the types and functions of the demo and of
   test/large.stet, and for Int. The part that compares requests and chooses an entry never sees your
   types, and is proved for all requests.
@@ -125,12 +134,14 @@ These are proved of the calls that you make, from `Replay.new` through `answer` 
 - In a text that `swap_ids` built from swapped parts, `answer` panics if it finds an identifier that
   looks like a fresh one that was handed out, or if an identifier has gone that held a changed one,
   as when an order's id holds a user's and the user was swapped first.
+- Texts are told apart by what they say and the order that they come in. If the order changes and a
+  text could be either of two that give different results, `answer` panics. It can't notice two
+  equal texts that trade places, as NOTES.md explains.
 
 ## What's only tested
 - Fetching the chosen entry's reply, and putting the fresh identifiers in it. Whole replays, with
   two kinds of identifier, are compared with a slow model on generated recordings.
 - All of `fresh_within`: finding identifiers inside a text, and swapping several kinds in one.
-- Which entry is chosen when several could answer.
 - The order of a miss's differences and of the unused entries, and the wording of misses and
   reports.
 - Saving as JSON, and tasks that share a replay.
