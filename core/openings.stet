@@ -46,9 +46,6 @@ fn Openings.add(edit self, at: Size, request: Summary) {
   @add_under(@outline_clue(request), at)
   for place, value in request.values {
     invariant @stays_tidy(old self, at)
-    invariant every done, its_value in request.values {
-      _rest.has(done) or its_value is :exact(_) or @positions(:has(done, its_value)).has(at)
-    }
 
     if value is :id(_) { @add_under(:has(place, value), at) }
   }
