@@ -225,3 +225,33 @@ test "sorted texts panic if a swapped order looks just like a recorded user" {
   replay = replay_of([(recorded_request(), rows)], swap_rows(_, _, ["order", "user"], "user"))
   expect unless_panics(replay, [order("9"), order("8"), user("4"), order("3")]) is none
 }
+
+test "they panic even if they were sorted first, since they could have moved again" {
+  rows = [0, 1, 2].map(at => Row { order: ["1", "2", "11"][at], link: ["/3", "/3", "/2"][at] })
+  replay = replay_of([(recorded_request(), rows)], swap_rows(_, _, ["order", "user"], "order"))
+  expect unless_panics(replay, Run.moved_up.request()) is none
+}
+
+test "sorted links may repeat, or become another recorded one" {
+  (links, fresh) =
+    each((["/3/1", "/3/2", "/"], ["/", "/4/2", "/4/3"]), (["/3", "/3", "?2"], ["?3", "/4", "/4"]))
+  rows = [0, 1, 2].map(at => Row { order: ["1", "2", "11"][at], link: links[at] })
+  var replay = replay_of([(recorded_request(), rows)], swap_rows(_, _, ["order", "user"], "order"))
+  expect replay.answer(Run.moved_up.request()).map(row => row.link).join(" ") == fresh.join(" ")
+}
+
+fn swap_first_twice(edit texts: List<Text>, edit ids: IdSwap) {
+  texts[0] = ids.fresh(texts[0], "order")
+  for edit text in texts { text = ids.fresh_within(text, "order") }
+}
+
+test "a rebuilt text isn't taken for a recorded one that's passed too" {
+  texts: List<Text> = ["1", "2"]
+  replay = replay_of([(recorded_request(), texts)], swap_first_twice)
+  expect unless_panics(replay, Run.moved_up.request()) is none
+}
+
+test "a rebuilt text hasn't lost a user just because its order had that number" {
+  expect joined([user("7"), order("7")], ["7"], [user("8"), order("9")], "order", ["user"])
+    is some(["see 9"])
+}
