@@ -1,22 +1,6 @@
 # Notes
 
 ## Open questions about the spec
-- **May a request skip an entry of its conversation?** Taken as no. If A, B and C were recorded, C
-  is refused until B has been used, even if B is repeatable.
-- **When may a repeatable entry be used again?** Taken as: until its conversation moves on to the
-  next entry. After that, a repeat would be out of order, and its reply could be stale.
-- **May each repeat bring a new identifier?** Taken as no, since a recorded identifier has one fresh
-  one. So a poll that has a new request id each time has to leave that id out of its fields.
-- **What if a reply holds an identifier that no request has brought yet?** Usually the service made
-  it up, so it goes out as recorded and stands for itself from then on. If it was really made up by
-  a request of another conversation that hasn't arrived yet, that request is then refused. Allowing
-  it would give one recorded identifier two meanings.
-- **Which conversation does a new identifier open, if it's the key and several begin alike?** The
-  earliest that's unclaimed. Its reply has to go out before anything tells them apart, so such
-  sessions have to open in their recorded order, or differ in a field of their first request.
-- **What if a text holds an identifier that was recorded under two kinds, such as user 7 and order
-  7?** Nothing says which is meant, so when the text is searched for both, the first kind that
-  changes it wins. Such a reply has to be taken apart, with each part passed under its own kind.
 - **May `fresh_within` take all of a text's kinds in one call, in place of one call for each?** That
   would break callers, so it doesn't yet. Until then it has to work out whether a text is recorded
   or swapped, and that's wrong with no warning in two known cases. One is a list that's reordered
@@ -39,6 +23,16 @@
 6. The final report lists exactly the entries that were never used.
 
 ## Other rules
+- A request can't skip an entry of its conversation, even a repeatable one.
+- A repeatable entry can be used again until its conversation moves on to the next entry.
+- A repeat can't bring a new identifier. So a poll that has a new request id each time has to leave
+  that id out of its fields.
+- An identifier that a reply holds before any request has brought it goes out as recorded, and
+  stands for itself from then on. A later request that gives it a fresh one is refused.
+- A new identifier that's a conversation key opens the earliest unclaimed conversation that it
+  matches.
+- If a text is searched for two kinds that both have an identifier, such as user 7 and order 7, the
+  first kind listed that changes it wins.
 - If a request matches both a repeatable entry and the next one of its conversation, it gets the
   next.
 - A repeatable entry that never answered counts as unused.

@@ -96,6 +96,14 @@ every entry, which at that size takes about 0.2 s, or 8 s if the request holds a
 conversation key is compared with the sessions that open with the same exact fields, earliest first,
 so it's slow if thousands of those can't take it because of their identifiers.
 
+## Limits
+- An identifier that a reply sends first can't be fresh later. It goes out as recorded, so a request
+  that then brings a new one in its place is refused, even in another conversation.
+- Sessions that open alike have to open in their recorded order, since the first reply goes out
+  before anything tells them apart. To avoid that, have them differ in a field of the first request.
+- One text can't tell user 7 from order 7. The first kind listed that changes it wins, so take such
+  a text apart, and pass each part under its own kind.
+
 ## What's proved
 These are proved of the calls that you make, from `Replay.new` through `answer` to `finish`.
 - A request, recorded or new, is compared by just the key and the fields that your functions return
