@@ -1,12 +1,6 @@
 # Notes
 
 ## Open questions about the spec
-- **May `fresh_within` take all of a text's kinds in one call, in place of one call for each?** That
-  would break callers, so it doesn't yet. Until then it has to work out whether a text is recorded
-  or swapped, and that's wrong with no warning in two known cases. One is a list that's reordered
-  between two kinds' calls, so that only equal texts move, such as a fresh order 5 and a recorded
-  user 5. The other is identifiers that have traded places and are passed through twice for one
-  kind.
 - **Should an identifier be found where it's escaped itself, as `a/b` is in `a%2Fb`?** Taken as no,
   since nothing says how to escape the fresh one. It goes out as recorded, as does one that follows
   a double escape such as `%252F`. `swap_ids` has to decode such a text first.

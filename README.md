@@ -70,15 +70,15 @@ for both. To try it, run `stet build demo/main.stet -o tmp/demo && tmp/demo`.
 | `replay.finish()` | Fails with that report, unless both lists are empty. |
 
 If orders and users are numbered separately, give each a kind, as in `id(text, "order")`, and pass
-the same kind to `fresh` and `fresh_within`. If one text holds both, pass the result of one call
-straight to the next, which won't search what the first put in:
+the same kind to `fresh` and `fresh_within`. If one text holds both, list all its kinds in one
+call:
 
 ```stet
-reply.url = ids.fresh_within(ids.fresh_within(reply.url, "order"), "user")
+reply.url = ids.fresh_within(reply.url, "order", also: ["user"])
 ```
 
-Don't change the text between those calls, or build it from parts that were swapped already, since
-the package then loses track of what was put in. `answer` panics if it sees that it could take a
+Don't build a text from parts that were swapped already, since the package then loses track of what
+was put in. `answer` panics if it sees that it could take a
 fresh identifier in such a text for a recorded one.
 
 `swap_ids` runs more than once for a reply, the first time with no identifier changed. Have it ask

@@ -116,11 +116,18 @@ fn IdSwap.partner_of(edit self, id: Id) -> Text {
 // has, unless it's only part of a longer run of ASCII letters and digits. This can't tell an
 // identifier from other text that looks like it, so use `fresh` for short ones such as "1".
 //
-// Pass a text once for each kind. If it holds several, pass the result of one call to the next as
-// it is. What an earlier call put in is then never searched. If you build a text from swapped parts
-// instead, this panics where it could take one of their fresh identifiers for a recorded one, or
-// miss an identifier that has had a part of it swapped.
-pub fn IdSwap.fresh_within(edit self, text: Str, kind: Str = "") -> Text {
+// If the text holds several kinds, list the rest in `also`. Where an identifier is of more than one
+// of them, the first that changes it wins.
+//
+// If you build a text from swapped parts, this panics where it could take one of their fresh
+// identifiers for a recorded one, or miss an identifier that has had a part of it swapped.
+pub fn IdSwap.fresh_within(edit self, text: Str, kind: Str = "", also: [Text] = []) -> Text {
+  var output = @swap_kind(text, kind)
+  for other in also { output = @swap_kind(output, other) }
+  output
+}
+
+fn IdSwap.swap_kind(edit self, text: Str, kind: Str) -> Text {
   search = @search
   ids = @ids
   (earlier, fit) = match edit @origins {

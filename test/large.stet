@@ -90,9 +90,7 @@ fn links_for(run: Str) -> List<Text> {
 }
 
 fn swap_links(edit links: List<Text>, edit ids: IdSwap) {
-  for kind in ["order", "user"] {
-    for edit link in links { link = ids.fresh_within(link, kind) }
-  }
+  for edit link in links { link = ids.fresh_within(link, "order", also: ["user"]) }
 }
 
 // One reply holds many texts, and each of them is searched for two kinds.

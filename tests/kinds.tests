@@ -59,11 +59,10 @@ test "an order that the service made up doesn't hold back the user with its numb
 }
 
 fn swap_kinds(edit text: Text, edit ids: IdSwap, first: Str, second: Str) {
-  text = ids.fresh_within(text, first)
-  text = ids.fresh_within(text, second)
+  text = ids.fresh_within(text, first, also: [second])
 }
 
-// Replays one entry whose reply is a text, with the kinds swapped in either order.
+// Replays one entry whose reply is a text, with the kinds listed in either order.
 fn swapped(recorded: Ids, reply: Str, fresh: Ids) -> Text {
   (first, second) = each(("order", "user"), ("user", "order"))
   var replay = replay_of([(recorded, Text(reply))], swap_kinds(_, _, first, second))
@@ -86,13 +85,10 @@ test "an order is swapped whole, even if it holds a user's identifier" {
   expect swapped(ids_of("u1", order), "u1 {order}", ids_of("u2", fresh_order)) == "u2 {fresh_order}"
 }
 
-fn swap_nested(edit text: Text, edit ids: IdSwap) {
-  text = ids.fresh_within(ids.fresh_within(text, "order"), "user")
-}
-
 test "each reply is searched as it was recorded, and not as another was" {
   first = ids_of("u1", "k1")
-  var replay = replay_of([(first, Text("k1")), (first, Text("u1/k1"))], swap_nested)
+  var replay =
+    replay_of([(first, Text("k1")), (first, Text("u1/k1"))], swap_kinds(_, _, "order", "user"))
   expect replay.answer(ids_of("u2", "u1")) == "u1"
   expect replay.answer(ids_of("u2", "u1")) == "u2/u1"
 }
@@ -112,8 +108,11 @@ test "texts may be searched in an order that depends on the fresh identifiers" {
 
 test "a text that's the same for both kinds goes to the first one that changes it" {
   (fresh, expected) = each((ids_of("8", "9"), "9"), (ids_of("8", "7"), "8"))
-  var replay = replay_of([(ids_of("7", "7"), Text("7"))], swap_nested)
+  var replay = replay_of([(ids_of("7", "7"), Text("7"))], swap_kinds(_, _, "order", "user"))
   expect replay.answer(fresh) == expected
+
+  var reversed = replay_of([(ids_of("7", "7"), Text("7"))], swap_kinds(_, _, "user", "order"))
+  expect reversed.answer(fresh) == "8"
 }
 
 fn swap_rebuilt(edit text: Text, edit ids: IdSwap, by_search: Bool) {
@@ -146,10 +145,10 @@ test "a text that's built from swapped parts panics before one of them is swappe
   expect tasks.isolated(() => first_answer(replay, fresh)) fails tasks.StopReport { .. }
 }
 
-// Each kind goes through all the texts before the next one does.
+// It does no harm to list a kind twice.
 fn swap_texts(edit texts: List<Text>, edit ids: IdSwap) {
-  for kind in ["order", "user", "order"] {
-    for edit text in texts { text = ids.fresh_within(text, kind) }
+  for edit text in texts {
+    text = ids.fresh_within(text, "order", also: ["user", "order"])
   }
 }
 

@@ -36,7 +36,7 @@ test "an identifier is swapped however the characters around it are spelled" {
 }
 
 fn swap_kinds(edit text: Text, edit ids: IdSwap, kinds: List<Text>) {
-  for kind in kinds { text = ids.fresh_within(text, kind) }
+  text = ids.fresh_within(text, kinds[0], also: kinds[1..])
 }
 
 fn both_kinds() -> List<Text> {
