@@ -1,6 +1,8 @@
 // Makes replays for tests of what goes in a reply. A request is just a list of identifiers.
 
 import cassette { Field, IdSwap, Recording, Replay, Value, exact, field, id }
+import sim
+import tasks
 
 pub fn order(text: Str) -> Value { id(text, "order") }
 pub fn user(text: Str) -> Value { id(text, "user") }
@@ -16,3 +18,19 @@ pub fn replay_of<Reply: Owned + Copy>(
 
 fn id_fields(request: List<Value>) -> List<Field> { request.map(value => field("id", value)) }
 fn one_conversation(_request: List<Value>) -> Value { exact("all") }
+
+// Returns the reply, or none if `answer` panics.
+pub fn unless_panics<Reply: Owned + Copy>(
+  replay: Replay<List<Value>, Reply>,
+  request: List<Value>,
+) -> Reply? {
+  sim.allow_panics(1)
+  tasks.isolated(() => answered(replay, request)) catch tasks.StopReport(_) { none }
+}
+
+fn answered<Reply: Owned + Copy>(
+  take replay: Replay<List<Value>, Reply>,
+  request: List<Value>,
+) -> Reply {
+  replay.answer(request)
+}

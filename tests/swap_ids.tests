@@ -1,10 +1,8 @@
 // Tries functions for `swap_ids` that don't do in a replay just what they did in its rehearsal.
 
-import ./replays { order, replay_of, user }
+import ./replays { order, replay_of, unless_panics, user }
 
-import cassette { IdSwap, Replay, Value, id }
-import sim
-import tasks
+import cassette { IdSwap, Value, id }
 
 data Receipt { order: Text, others: List<Text> }
 
@@ -23,22 +21,6 @@ test "an identifier is swapped even if the rehearsal didn't ask for it" {
   entry: (List<Value>, Receipt) = ([order("a"), order("b")], Receipt { order: "a", others: ["b"] })
   var replay = replay_of([entry], swap_if_changed(_, _, each(false, true)))
   expect replay.answer([order("x"), order("y")]) == Receipt { order: "x", others: ["y"] }
-}
-
-fn answered<Reply: Owned + Copy>(
-  take replay: Replay<List<Value>, Reply>,
-  request: List<Value>,
-) -> Reply {
-  replay.answer(request)
-}
-
-// Returns the reply, or none if `answer` panics.
-fn unless_panics<Reply: Owned + Copy>(
-  replay: Replay<List<Value>, Reply>,
-  request: List<Value>,
-) -> Reply? {
-  sim.allow_panics(1)
-  tasks.isolated(() => answered(replay, request)) catch tasks.StopReport(_) { none }
 }
 
 table Other   | recorded: Str | fresh: Str {
