@@ -15,6 +15,8 @@
    no two share one.
 5. A refused request uses nothing up, and tells me the closest entry and how it differs.
 6. The final report lists exactly the entries that were never used.
+7. I never get a reply from a `swap_ids` whose calls differ from those that it makes when no
+   identifier changes.
 
 ## Other rules
 - A request can't skip an entry of its conversation, even a repeatable one.
@@ -37,9 +39,10 @@
 - `fresh_within` only finds identifiers that some recorded request has. It never splits a run of
   ASCII letters and digits, except after an escape such as `%2F`, `\n` or `\u003c`, and it prefers
   the longest.
-- A text that goes through `fresh_within` once for each kind is searched as it was recorded. Where
-  identifiers of two kinds overlap, the leftmost wins, and then the longest. The text doesn't count
-  as holding the loser.
+- Where identifiers overlap in a text, the leftmost wins, and then the longest. The text doesn't
+  count as holding the loser.
+- Two calls differ if one is `fresh` and the other `fresh_within`, or if they list their kinds in
+  another order. A call with an empty text counts too.
 - A miss only lists a clash in the entry's reply if the request has no differences, and then just
   one.
 - A different conversation key counts as one difference. A tie for closest goes to the request's own

@@ -77,14 +77,11 @@ call:
 reply.url = ids.fresh_within(reply.url, "order", also: ["user"])
 ```
 
-Don't build a text from parts that were swapped already, since the package then loses track of what
-was put in. `answer` panics if it sees that it could take a
-fresh identifier in such a text for a recorded one.
-
-`swap_ids` runs more than once for a reply, the first time with no identifier changed. Have it ask
-for the same identifiers every time, and never pass one through twice for the same kind, since
-that can swap it twice unnoticed. It may sort by the fresh ones, but should take each text through
-all its kinds before it moves it.
+`swap_ids` runs more than once for a reply, the first time with no identifier changed. It has to make
+the same calls every time: the same texts and kinds, in the same order, with none added or left out.
+So pass each recorded text once, and sort or join afterwards. Otherwise `answer` panics, and shows
+the first call that differs. Stet prints a panic's values in a test or a `--dev` build, and leaves
+them out of other builds.
 
 Requests and replies can be of any type that owns its data, as long as replies can be copied. Only
 saving a recording as JSON needs them to be `Json`. The package uses no ports, so you store the
@@ -138,13 +135,8 @@ These are proved of the calls that you make, from `Replay.new` through `answer` 
 
 ## What's checked as it runs
 - `Replay.new` calls `swap_ids` on each reply with no identifier changed, to learn which it holds.
-  If it later asks for another that no request has brought yet, but one could, `answer` panics.
-- In a text that `swap_ids` built from swapped parts, `answer` panics if it finds an identifier that
-  looks like a fresh one that was handed out, or if an identifier has gone that held a changed one,
-  as when an order's id holds a user's and the user was swapped first.
-- Texts are told apart by what they say and the order that they come in. If the order changes and a
-  text could be either of two that give different results, `answer` panics. It can't notice two
-  equal texts that trade places, as NOTES.md explains.
+  Each call that it makes in `answer` is compared with the one that it made then. `answer` panics at
+  the first that differs, or if any is left out.
 
 ## What's only tested
 - Fetching the chosen entry's reply, and putting the fresh identifiers in it. Whole replays, with

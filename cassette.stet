@@ -10,10 +10,10 @@ import ./core/id_map
 import ./core/id_search { IdSearch }
 import ./core/id_swap { Rehearsal }
 import ./core/miss
-import ./core/origins { Search }
 import ./core/player { Player, is_answer, is_first_choice, is_refusal }
 import ./core/report
 import ./core/script { Step }
+import ./core/swap_call { SwapCall }
 
 // What a request is compared by.
 pub type Field = fields.Field
@@ -98,7 +98,7 @@ pub type Replay<Request: Owned, Reply: Owned + Copy> {
   conversation_of: fn(Request) -> Value,
   swap_ids: fn(edit Reply, edit IdSwap),
   search: IdSearch,
-  rehearsed: List<List<Search>>,  // The `searches` of each entry's rehearsal.
+  rehearsed: List<List<SwapCall>>,  // The `calls` of each entry's rehearsal.
   player: Player,
   misses: List<Miss> = [],
 }
@@ -108,6 +108,7 @@ pub type Replay<Request: Owned, Reply: Owned + Copy> {
 // `fields_of` returns the parts of a request that are compared. Requests for which
 // `conversation_of` returns the same key have to arrive in their recorded order. `swap_ids` passes
 // each identifier in a recorded reply through the IdSwap, once, and stores the result in its place.
+// It has to make the same calls whatever they return, so it may only sort or join afterwards.
 pub fn Replay.new(
   take recording: Recording<Request, Reply>,
   take fields_of: fn(Request) -> List<Field>,
@@ -141,11 +142,11 @@ pub fn Replay.new(
 
   // A reply may hold an identifier from any request, even a later one.
   search = IdSearch.new(steps.flat_map(step => step.request.ids()))
-  var rehearsed = List<List<Search>>()
+  var rehearsed = List<List<SwapCall>>()
   for at, entry in recording.entries {
-    Rehearsal { ids, searches } = id_swap.rehearse(entry.reply, swap_ids, search)
+    Rehearsal { ids, calls } = id_swap.rehearse(entry.reply, swap_ids, search)
     steps[at].reply_ids = ids
-    rehearsed.push(searches)
+    rehearsed.push(calls)
   }
 
   player = Player.new(steps)
@@ -153,7 +154,8 @@ pub fn Replay.new(
 }
 
 // Returns the recorded reply to this request, with fresh identifiers. A refused request uses no
-// entry and pairs no identifiers, so the replay can go on.
+// entry and pairs no identifiers, so the replay can go on. Panics if `swap_ids` doesn't make the
+// calls that it makes when no identifier changes.
 pub fn Replay.answer(edit self, request: Request) -> Reply fails Miss {
   spec asked = old fields.summarize(@conversation_of(request), @fields_of(request))
 

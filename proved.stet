@@ -68,5 +68,5 @@ pub fn carry(recorded: Id, search: IdSearch, ids: IdMap) -> (List<Id>, Id) {
   claim result.1.text == ids.fresh_for[recorded].text
 
   rehearsal = rehearse(recorded, swap_one, search)
-  (rehearsal.ids, perform(recorded, swap_one, search, rehearsal.searches, ids))
+  (rehearsal.ids, perform(recorded, swap_one, search, rehearsal.calls, ids))
 }

@@ -23,25 +23,39 @@ pub fn IdSearch.new(ids: [Id]) -> IdSearch {
   IdSearch { kinds }
 }
 
-pub fn IdSearch.all_kinds(self) -> List<Text> { @kinds.keys() }
+// Returns the text with each identifier of these kinds replaced. If one is of several kinds, the
+// first kind that changes it wins.
+pub fn IdSearch.replace_all(self, text: Str, kinds: [Text], fresh_for: fn(Id) -> Text) -> Text {
+  var output = "", copied: Size = 0
+  for (start, end) in @find_all(text, kinds) {
+    word = text[start..end]
+    choices = @ids_for(word, kinds).map(id => fresh_for(id))
+    output.add(text[copied..start])
+    output.add(choices.first_where(choice => choice != word) else word)
+    copied = end
+  }
 
-pub fn IdSearch.has(self, text: Str, kind: Str) -> Bool {
-  @kinds.get(kind) is some(words) and words.texts.has(text)
+  output.add(text[copied..])
+  output
 }
 
-// Returns the identifiers that have this text, in the order of their kinds.
-pub fn IdSearch.ids_for(self, text: Str, kinds: [Text]) -> List<Id> {
-  kinds.filter_map(kind => if @has(text, kind) { Id { text, kind } } else { none })
-}
-
-// Returns the identifiers that `find_all` finds.
+// Returns the identifiers that `replace_all` would replace.
 pub fn IdSearch.ids_in(self, text: Str, kinds: [Text]) -> List<Id> {
   @find_all(text, kinds).flat_map(((start, end)) => @ids_for(text[start..end], kinds))
 }
 
+fn IdSearch.has(self, text: Str, kind: Str) -> Bool {
+  @kinds.get(kind) is some(words) and words.texts.has(text)
+}
+
+// Returns the identifiers that have this text, in the order of their kinds.
+fn IdSearch.ids_for(self, text: Str, kinds: [Text]) -> List<Id> {
+  kinds.filter_map(kind => if @has(text, kind) { Id { text, kind } } else { none })
+}
+
 // Returns the start and the end of each identifier of these kinds, unless it's part of a longer run
 // of ASCII letters and digits. The longest wins where several start together, and none overlap.
-pub fn IdSearch.find_all(self, text: Str, kinds: [Text]) -> List<(Size, Size)> {
+fn IdSearch.find_all(self, text: Str, kinds: [Text]) -> List<(Size, Size)> {
   wanted: List<read Words> = kinds.filter_map(kind => @kinds.get(kind))
 
   var found = List<(Size, Size)>(), end: Size = 0

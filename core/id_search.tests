@@ -1,14 +1,8 @@
-import ./draft { Draft }
-
-fn IdSearch.replace_all(self, text: Str, kind: Str, replacement: fn(Str) -> Text) -> Text {
-  Draft { recorded: text, kinds: [kind] }.render(self, id => replacement(id.text))
-}
-
 fn search_for(ids: [Str]) -> IdSearch { IdSearch.new(ids.map(text => Id { text })) }
 
 // Puts brackets around each of these identifiers that's found in the text.
 fn marked(ids: [Str], text: Str) -> Text {
-  search_for(ids).replace_all(text, "", found => "[{found}]")
+  search_for(ids).replace_all(text, [""], found => "[{found.text}]")
 }
 
 expect marked(["a1"], "/orders/a1?again=a1") == "/orders/[a1]?again=[a1]"
@@ -27,12 +21,12 @@ expect marked([], "key") == "key"
 
 test "only identifiers of the kind that's asked for are replaced" {
   search = IdSearch.new([Id { text: "1", kind: "user" }, Id { text: "2" }])
-  expect search.replace_all("1 2", "user", _ => "9") == "9 2"
+  expect search.replace_all("1 2", ["user"], _ => "9") == "9 2"
 }
 
 test "replacing each identifier with itself changes nothing" (ids: List<Text>, parts: List<Text>) {
   text = (parts + ids + parts).join("")
-  expect search_for(ids.map(id => id[..])).replace_all(text, "", found => found) == text
+  expect search_for(ids.map(id => id[..])).replace_all(text, [""], found => found.text) == text
 }
 
 type Word = a | ab | b | ba
@@ -41,4 +35,27 @@ test "it agrees with replacing a text's words one by one" (ids: List<Word>, word
   expected = words.map(word => if ids.has(word) { "[{word.name}]" } else { Text(word.name) })
   text = words.map(word => word.name).join(" ")
   expect marked(ids.map(word => word.name), text) == expected.join(" ")
+}
+
+// Each identifier is of its own kind, and the kinds are listed in the order that they're given.
+fn replaced(recorded: Str, swaps: [(Str, Str)]) -> Text {
+  var fresh_for = Map<Id, Text>()
+  for at, (text, fresh) in swaps { fresh_for[Id { text, kind: "{at}" }] = fresh }
+
+  ids = fresh_for.keys()
+  IdSearch.new(ids).replace_all(recorded, ids.map(id => id.kind), id => fresh_for[id])
+}
+
+expect replaced("a-b-c", []) == "a-b-c"
+expect replaced("a-b-c", [("c", "a"), ("a", "cc")]) == "cc-b-a"
+
+test "where swaps overlap, the leftmost wins, and then the longest" {
+  expect replaced("a-b-c", [("b-c", "x"), ("a-b", "y")]) == "y-c"
+  expect replaced("a-b-c", [("a", "x"), ("a-b", "y")]) == "y-c"
+  expect replaced("a-b-c", [("a", "x"), ("a-b", "a-b")]) == "a-b-c"
+}
+
+test "of two swaps for the same part, the first that changes it wins" {
+  expect replaced("a", [("a", "y"), ("a", "x")]) == "y"
+  expect replaced("a", [("a", "a"), ("a", "x")]) == "x"
 }

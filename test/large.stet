@@ -115,11 +115,11 @@ fn sorted_fields(orders: List<Text>) -> List<Field> {
 fn sorted_conversation(_orders: List<Text>) -> Value { exact("all") }
 
 fn swap_sorted(edit links: List<Text>, edit ids: IdSwap) {
-  rows = links.map(link => (ids.fresh(link), copy link)).sorted()
-  links = rows.map(row => ids.fresh_within(row.1))
+  rows = links.map(link => (ids.fresh(link), ids.fresh_within(link))).sorted()
+  links = rows.map(row => row.1)
 }
 
-// The fresh links sort the other way round, so none is searched at its rehearsal's turn.
+// The fresh links sort the other way round.
 fn run_sorted_reply() {
   started = Clock.monotonic()
   var recording = Recording<List<Text>, List<Text>>.new()

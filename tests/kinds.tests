@@ -1,8 +1,7 @@
 // Follows identifiers of different kinds from a request through to its reply.
 
 import cassette { Field, IdSwap, Miss, Recording, Replay, Value, exact, field, id }
-import sim
-import tasks
+import ./replays { unless_panics }
 
 data Ids { user: Text, order: Text }
 
@@ -75,6 +74,15 @@ test "a fresh order isn't taken for the recorded user that has its number" {
   expect reply == "/users/100209/orders/100207"
 }
 
+fn swap_chained(edit text: Text, edit ids: IdSwap) {
+  text = ids.fresh_within(ids.fresh_within(text, "order"), "user")
+}
+
+test "passing the result of a search for orders to a search for users panics" {
+  entry: (Ids, Text) = (ids_of("100207", "100201"), "/users/100207/orders/100201")
+  expect unless_panics(replay_of([entry], swap_chained), ids_of("100209", "100207")) is none
+}
+
 test "a recorded user isn't found inside a fresh order" {
   expect swapped(ids_of("u1", "k1"), "u1 k1", ids_of("u22", "u1-k")) == "u22 u1-k"
 }
@@ -100,10 +108,10 @@ fn swap_sorted(edit rows: List<Ids>, edit ids: IdSwap) {
   for edit row in rows { row.user = ids.fresh_within(row.user, "user") }
 }
 
-test "texts may be searched in an order that depends on the fresh identifiers" {
+test "texts can't be searched in an order that depends on the fresh identifiers" {
   rows: List<Ids> = [ids_of("/u1", "k1"), ids_of("/nobody", "k2")]
-  var replay = replay_of([(ids_of("u1", "k1"), rows)], swap_sorted)
-  expect replay.answer(ids_of("u2", "k3")) == [ids_of("/nobody", "k2"), ids_of("/u2", "k3")]
+  replay = replay_of([(ids_of("u1", "k1"), rows)], swap_sorted)
+  expect unless_panics(replay, ids_of("u2", "k3")) is none
 }
 
 test "a text that's the same for both kinds goes to the first one that changes it" {
@@ -131,18 +139,9 @@ fn rebuilding_replay() -> Replay<Ids, Text> {
   replay_of([(ids_of("u1", "k1"), Text("u1 k1"))], swap_rebuilt(_, _, each(false, true)))
 }
 
-fn first_answer(take replay: Replay<Ids, Text>, request: Ids) -> Text { replay.answer(request) }
-
-test "a text that's built from swapped parts is searched if nothing could be mistaken" {
-  fresh = ids_of("u2", each("k1", "k2", "u12"))
-  expect first_answer(rebuilding_replay(), fresh) == "{fresh.user} {fresh.order}"
-}
-
-test "a text that's built from swapped parts panics before one of them is swapped again" {
-  sim.allow_panics(1)
-  replay = rebuilding_replay()
-  fresh = ids_of("u2", each("u1", "u1-k"))
-  expect tasks.isolated(() => first_answer(replay, fresh)) fails tasks.StopReport { .. }
+test "a text that's built from swapped parts panics, unless none of them changed" {
+  expect unless_panics(rebuilding_replay(), ids_of("u2", "k1")) == "u2 k1"
+  expect unless_panics(rebuilding_replay(), ids_of("u2", each("k2", "u12", "u1", "u1-k"))) is none
 }
 
 // It does no harm to list a kind twice.

@@ -1,6 +1,7 @@
 // Makes replays for tests of what goes in a reply. A request is just a list of identifiers.
 
 import cassette { Field, IdSwap, Recording, Replay, Value, exact, field, id }
+import runtime
 import sim
 import tasks
 
@@ -19,18 +20,22 @@ pub fn replay_of<Reply: Owned + Copy>(
 fn id_fields(request: List<Value>) -> List<Field> { request.map(value => field("id", value)) }
 fn one_conversation(_request: List<Value>) -> Value { exact("all") }
 
-// Returns the reply, or none if `answer` panics.
-pub fn unless_panics<Reply: Owned + Copy>(
-  replay: Replay<List<Value>, Reply>,
-  request: List<Value>,
+// Returns the reply, or none if `answer` panics because a call differs.
+pub fn unless_panics<Request: Owned + Copy, Reply: Owned + Copy>(
+  replay: Replay<Request, Reply>,
+  request: Request,
 ) -> Reply? {
   sim.allow_panics(1)
-  tasks.isolated(() => answered(replay, request)) catch tasks.StopReport(_) { none }
+  tasks.isolated(() => answered(replay, request)) catch tasks.StopReport(_) {
+    expect runtime.last_stop() is some(stop)
+      and stop.message.ends_with("pass each recorded text once, and sort or join afterwards")
+    none
+  }
 }
 
-fn answered<Reply: Owned + Copy>(
-  take replay: Replay<List<Value>, Reply>,
-  request: List<Value>,
+fn answered<Request: Owned + Copy, Reply: Owned + Copy>(
+  take replay: Replay<Request, Reply>,
+  request: Request,
 ) -> Reply {
   replay.answer(request)
 }

@@ -17,21 +17,21 @@ fn swap_if_changed(edit receipt: Receipt, edit ids: IdSwap, by_search: Bool) {
   }
 }
 
-test "an identifier is swapped even if the rehearsal didn't ask for it" {
+test "asking for an identifier that the rehearsal didn't ask for panics" {
   entry: (List<Value>, Receipt) = ([order("a"), order("b")], Receipt { order: "a", others: ["b"] })
-  var replay = replay_of([entry], swap_if_changed(_, _, each(false, true)))
-  expect replay.answer([order("x"), order("y")]) == Receipt { order: "x", others: ["y"] }
+  replay = replay_of([entry], swap_if_changed(_, _, each(false, true)))
+  expect unless_panics(replay, [order("x"), order("y")]) is none
 }
 
-table Other   | recorded: Str | fresh: Str {
-  same_order  | "a"           | "x"
-  changed     | "b"           | "y"
-  unchanged   | "c"           | "c"
-  made_up     | "d"           | "d"
-  yet_to_come | "e"           | "z"
+table Other   | recorded: Str {
+  same_order  | "a"
+  changed     | "b"
+  unchanged   | "c"
+  made_up     | "d"
+  yet_to_come | "e"
 }
 
-test "no identifier goes out that differs from its fresh one" (
+test "an added call panics, whatever sort of identifier it asks for" (
   others: List<Other>,
   by_search: Bool,
 ) {
@@ -43,11 +43,10 @@ test "no identifier goes out that differs from its fresh one" (
   replay = replay_of(entries, swap_if_changed(_, _, by_search))
   reply = unless_panics(replay, ["x", "y", "c"].map(order))
 
-  // It's too late to pair an identifier with itself, so a later request could give it a fresh one.
-  if others.has(:yet_to_come) {
-    expect reply is none
+  if others.is_empty() {
+    expect reply == Receipt { order: "x", others: [] }
   } else {
-    expect reply == Receipt { order: "x", others: others.map(other => Text(other.fresh)) }
+    expect reply is none
   }
 }
 
@@ -78,7 +77,7 @@ test "a rebuilt text panics if a part of its order was swapped as a user" {
     is none
 }
 
-test "a rebuilt text is checked for each kind that it's searched for" {
+test "a rebuilt text panics whichever kinds it's searched for" {
   expect joined([user("u1"), order("k1")], ["k1"], [user("u2"), order("u1")], "order", [
     "shop", "user",
   ]) is none
@@ -114,47 +113,71 @@ fn swap_parts(edit text: Text, edit ids: IdSwap, parts: List<Part>) {
     :as_user => ids.fresh_within(part.name.recorded, "user")
   })
 
-  text = ids.fresh_within(ids.fresh_within("see {swapped.join(" ")}", "order"), "user")
+  text = ids.fresh_within("see {swapped.join(" ")}", "order", also: ["user"])
 }
 
-test "a rebuilt text is right, unless its identifiers could be mistaken and it panics" (
+fn Run.changes(self, part: Part) -> Bool {
+  match part.handling {
+    :untouched => false
+    :whole => @fresh(part.name) != part.name.recorded
+    :as_user => part.name is :buyer | :buyer_order and @fresh(:buyer) != Name.buyer.recorded
+  }
+}
+
+test "a rebuilt text panics if one of its parts changed, and is right otherwise" (
   parts: List<Part>,
   run: Run,
 ) {
   replay = replay_of([(recorded_request(), Text(""))], swap_parts(_, _, parts))
-  if unless_panics(replay, run.request()) is some(reply) {
-    expect reply == "see {parts.map(part => run.fresh(part.name)).join(" ")}"
+  reply = unless_panics(replay, run.request())
+  if parts.any(part => run.changes(part)) {
+    expect reply is none
   } else {
-    expect parts.any(part => part.handling != :untouched)
-    expect run != :unrelated or parts.any(part => part.name == :buyer_order)
+    expect reply == "see {parts.map(part => run.fresh(part.name)).join(" ")}"
   }
 }
 
 data Row { order: Text, link: Text }
 
 // A service that lists rows by their orders would list the fresh ones in another order.
-fn swap_rows(edit rows: List<Row>, edit ids: IdSwap, kinds: List<Text>, sorts_before: Str) {
+fn swap_rows(edit rows: List<Row>, edit ids: IdSwap, kinds: List<Text>, sorts_early: Bool) {
   for edit row in rows { row.order = ids.fresh(row.order, "order") }
-  for kind in kinds {
-    if kind == sorts_before { rows.sort_by(row => row.order[..]) }
-    for edit row in rows { row.link = ids.fresh_within(row.link, kind) }
+  if sorts_early { rows.sort_by(row => row.order[..]) }
+  for edit row in rows {
+    row.link = ids.fresh_within(row.link, kinds[0], also: kinds[1..])
   }
+
+  rows.sort_by(row => row.order[..])
 }
 
-test "rows can be sorted by identifiers that have traded places" {
-  rows: List<Row> = [Row { order: "1", link: "/1" }, Row { order: "2", link: "/2" }]
-  var replay = replay_of([(recorded_request(), rows)], swap_rows(_, _, ["order"], "order"))
-  expect replay.answer(Run.traded.request()) == rows
+// Returns the links of these rows once they're swapped and sorted. Sorting them early has to panic.
+fn sorted_links(orders: Str, links: Str, request: List<Value>) -> Text {
+  rows = List.filled_by(orders.words().count(), at => Row {
+    order: orders.words().list()[at],
+    link: links.words().list()[at],
+  })
+
+  early = replay_of([(recorded_request(), rows)], swap_rows(_, _, ["order", "user"], true))
+  expect unless_panics(early, request) is none
+
+  var late = replay_of([(recorded_request(), rows)], swap_rows(_, _, ["order", "user"], false))
+  late.answer(request).map(row => row.link).join(" ")
 }
 
-test "a sorted row isn't taken for the swapped one before it" {
-  rows: List<Row> = [
-    Row { order: "0", link: "/1" },
-    Row { order: "1", link: "/1" },
-    Row { order: "2", link: "/2" },
-  ]
-  var replay = replay_of([(recorded_request(), rows)], swap_rows(_, _, ["order"], "order"))
-  expect replay.answer(Run.traded.request()).map(row => row.link) == ["/2", "/1", "/2"]
+test "rows can be sorted by identifiers that have traded places, but only afterwards" {
+  expect sorted_links("1 2", "/1 /2", Run.traded.request()) == "/1 /2"
+  expect sorted_links("0 1 2", "/1 /1 /2", Run.traded.request()) == "/2 /1 /2"
+}
+
+test "sorted links may repeat, or become another recorded one" {
+  expect sorted_links("1 2 11", "/3/1 /3/2 /", Run.moved_up.request()) == "/ /4/2 /4/3"
+  expect sorted_links("1 2 11", "/3 /3 ?2", Run.moved_up.request()) == "?3 /4 /4"
+  expect sorted_links("1 2 11", "/3 /3 /2", Run.moved_up.request()) == "/3 /4 /4"
+}
+
+test "a sorted link's fresh order may look just like a recorded user" {
+  request: List<Value> = [order("9"), order("8"), user("4"), order("3")]
+  expect sorted_links("1 2 11", "/3-k /3 /", request) == "/ /4 /3"
 }
 
 type Names = List<Name> where it.size <= 2
@@ -167,20 +190,29 @@ fn planned_row(plan: RowPlan, text_of: fn(Name) -> Text) -> Row {
   }
 }
 
-test "sorted rows come out as if they were written with the fresh identifiers" (
+// Returns the recorded links, in the order that an early sort leaves them in.
+fn links_sorted_by(plans: [RowPlan], text_of: fn(Name) -> Text) -> List<Text> {
+  plans
+    .sorted_by(plan => planned_row(plan, text_of).order)
+    .map(plan => planned_row(plan, name => name.recorded).link)
+}
+
+test "sorted rows come out with the fresh identifiers, unless an early sort moves their links" (
   plans: List<RowPlan>,
   run: Run,
 ) {
   kinds: List<Text> = if each(true, false) { ["order", "user"] } else { ["user", "order"] }
+  sorts_early = each(true, false)
   rows = plans.map(plan => planned_row(plan, name => name.recorded))
-  replay = replay_of([(recorded_request(), rows)], swap_rows(_, _, kinds, each("order", "user")))
-  if unless_panics(replay, run.request()) is some(reply) {
+  replay = replay_of([(recorded_request(), rows)], swap_rows(_, _, kinds, sorts_early))
+  reply = unless_panics(replay, run.request())
+  usual_links = links_sorted_by(plans, name => name.recorded)
+  if sorts_early and links_sorted_by(plans, name => run.fresh(name)) != usual_links {
+    expect reply is none
+  } else {
     expect reply == plans
       .map(plan => planned_row(plan, name => run.fresh(name)))
       .sorted_by(row => row.order[..])
-  } else {
-    // Equal links whose orders have traded places can look just like links that are searched twice.
-    expect run == :traded and Set.of(rows.map(row => row.link)).size < rows.size
   }
 }
 
@@ -190,36 +222,11 @@ fn swap_twice(edit links: List<Text>, edit ids: IdSwap) {
   }
 }
 
-test "texts that are searched twice for one kind panic only if they look like sorted ones" {
+test "texts that are searched twice for one kind panic" {
   links: List<Text> = ["/1", "/2"]
   replay = replay_of([(recorded_request(), links)], swap_twice)
-  expect unless_panics(replay, Run.moved_up.request()) is some(["/2", "/3"])
-  expect unless_panics(replay, Run.traded.request()) is none
-}
-
-test "sorted texts panic if a swapped order looks just like a recorded user" {
-  // The first two links become equal, and the last one shows that they've moved.
-  rows: List<Row> = [
-    Row { order: "1", link: "/3-k" },
-    Row { order: "2", link: "/3" },
-    Row { order: "11", link: "/" },
-  ]
-  replay = replay_of([(recorded_request(), rows)], swap_rows(_, _, ["order", "user"], "user"))
-  expect unless_panics(replay, [order("9"), order("8"), user("4"), order("3")]) is none
-}
-
-test "they panic even if they were sorted first, since they could have moved again" {
-  rows = [0, 1, 2].map(at => Row { order: ["1", "2", "11"][at], link: ["/3", "/3", "/2"][at] })
-  replay = replay_of([(recorded_request(), rows)], swap_rows(_, _, ["order", "user"], "order"))
   expect unless_panics(replay, Run.moved_up.request()) is none
-}
-
-test "sorted links may repeat, or become another recorded one" {
-  (links, fresh) =
-    each((["/3/1", "/3/2", "/"], ["/", "/4/2", "/4/3"]), (["/3", "/3", "?2"], ["?3", "/4", "/4"]))
-  rows = [0, 1, 2].map(at => Row { order: ["1", "2", "11"][at], link: links[at] })
-  var replay = replay_of([(recorded_request(), rows)], swap_rows(_, _, ["order", "user"], "order"))
-  expect replay.answer(Run.moved_up.request()).map(row => row.link).join(" ") == fresh.join(" ")
+  expect unless_panics(replay, Run.traded.request()) is none
 }
 
 fn swap_first_twice(edit texts: List<Text>, edit ids: IdSwap) {
@@ -233,7 +240,6 @@ test "a rebuilt text isn't taken for a recorded one that's passed too" {
   expect unless_panics(replay, Run.moved_up.request()) is none
 }
 
-test "a rebuilt text hasn't lost a user just because its order had that number" {
-  expect joined([user("7"), order("7")], ["7"], [user("8"), order("9")], "order", ["user"])
-    is some(["see 9"])
+test "a rebuilt text panics even if nothing in it could be mistaken" {
+  expect joined([user("7"), order("7")], ["7"], [user("8"), order("9")], "order", ["user"]) is none
 }
