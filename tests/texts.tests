@@ -114,3 +114,21 @@ test "a text holds just the identifiers that are met when it's read from the lef
     expect early.report().misses.is_empty() != held.has(name)
   }
 }
+
+fn swap_apart(edit texts: List<Text>, edit ids: IdSwap) {
+  if texts.is_empty() { return }
+
+  texts[0] = ids.fresh_within(texts[0], "order")
+  texts[1] = ids.fresh_within(texts[1], "user")
+}
+
+test "a text that's searched just for users holds one, even if an equal text holds an order" {
+  entries: List<(List<Value>, List<Text>)> = [
+    ([order("ord-42")], ["ord-42", "ord-42"]),
+    ([user("42")], []),
+  ]
+  var replay = replay_of(entries, swap_apart)
+  expect replay.answer([order("ord-50")]) == ["ord-50", "ord-42"]
+  expect replay.answer([user("43")]) fails cassette.Miss { .. }
+  expect replay.answer([user("42")]) succeeds
+}
