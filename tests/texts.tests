@@ -88,6 +88,24 @@ fn read_names(letters: [Letter], names: [Name]) -> (List<Name>, Text) {
   (held, parts.join("-"))
 }
 
+// Sends the text out before any request has brought an identifier, and then tries a fresh one.
+fn can_be_fresh_after(
+  text: Text,
+  take swap_ids: fn(edit Text, edit IdSwap),
+  name: Name,
+  all_ids: List<Value>,
+) -> Bool {
+  entries: List<(List<Value>, Text)> = [
+    ([], text),
+    ([id(name.recorded(), name.kind.name)], ""),
+    (all_ids, ""),
+  ]
+  var replay = replay_of(entries, swap_ids)
+  expect replay.answer([]) == text
+  _ = replay.answer([id(name.fresh(), name.kind.name)]) catch _ { return false }
+  true
+}
+
 test "a text holds just the identifiers that are met when it's read from the left" (
   drawn: List<Name>,
   letters: List<Letter>,
@@ -103,15 +121,7 @@ test "a text holds just the identifiers that are met when it's read from the lef
 
   // If the text goes out first, all the identifiers that it doesn't hold can still be fresh.
   for name in names {
-    entries: List<(List<Value>, Text)> = [
-      ([], text),
-      ([id(name.recorded(), name.kind.name)], ""),
-      (request, ""),
-    ]
-    var early = replay_of(entries, swap_kinds(_, _, kinds))
-    expect early.answer([]) == text
-    _ = early.answer([id(name.fresh(), name.kind.name)]) catch _ {}
-    expect early.report().misses.is_empty() != held.has(name)
+    expect can_be_fresh_after(text, swap_kinds(_, _, kinds), name, request) != held.has(name)
   }
 }
 
@@ -131,4 +141,37 @@ test "a text that's searched just for users holds one, even if an equal text hol
   expect replay.answer([order("ord-50")]) == ["ord-50", "ord-42"]
   expect replay.answer([user("43")]) fails cassette.Miss { .. }
   expect replay.answer([user("42")]) succeeds
+}
+
+type Kinds = List<Kind> where 1 <= it.size <= 2
+
+// The reply has a line for each list of kinds.
+fn swap_lines(edit reply: Text, edit ids: IdSwap, searches: List<Kinds>) {
+  var lines = reply.split('\n').map(line => Text(line))
+  for at, kinds in searches.first_items(lines.size) {
+    others = kinds[1..].map(kind => Text(kind.name))
+    lines[at] = ids.fresh_within(lines[at], kinds[0].name, also: others)
+  }
+
+  reply = lines.join("\n")
+}
+
+test "a reply holds just what each of its calls would find alone" (
+  drawn: List<Name>,
+  searches: List<Kinds>,
+) {
+  names = Map.of(drawn, name => (name.recorded(), name)).values()
+  letters = drawn.flat_map(name => name.letters())
+  readings = searches.map(kinds => read_names(letters, names.filter(name => kinds.has(name.kind))))
+  text = searches.map(_ => dashed(letters)).join("\n")
+  request = names.map(name => id(name.recorded(), name.kind.name))
+
+  var replay = replay_of([(request, text)], swap_lines(_, _, searches))
+  expect replay.answer(names.map(name => id(name.fresh(), name.kind.name)))
+    == readings.map(reading => reading.1).join("\n")
+
+  for name in names {
+    expect can_be_fresh_after(text, swap_lines(_, _, searches), name, request)
+      != readings.any(reading => reading.0.has(name))
+  }
 }
