@@ -39,8 +39,7 @@
 - `fresh_within` only finds identifiers that some recorded request has. It never splits a run of
   ASCII letters and digits, except after an escape such as `%2F`, `\n` or `\u003c`, and it prefers
   the longest.
-- Where identifiers overlap in a text, the leftmost wins, and then the longest. The text doesn't
-  count as holding the loser.
+- A text doesn't count as holding an identifier that loses an overlap in it.
 - Two calls differ if one is `fresh` and the other `fresh_within`, or if they list their kinds in
   another order. A call with an empty text counts too.
 - A miss only lists a clash in the entry's reply if the request has no differences, and then just

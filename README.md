@@ -77,6 +77,9 @@ call:
 reply.url = ids.fresh_within(reply.url, "order", also: ["user"])
 ```
 
+Each call stands alone: what it returns, and which identifiers its text holds, don't depend on other
+calls. Where identifiers overlap in it, the leftmost wins, and then the longest.
+
 `swap_ids` runs more than once for a reply, the first time with no identifier changed. It has to make
 the same calls every time: the same texts and kinds, in the same order, with none added or left out.
 So pass each recorded text once, and sort or join afterwards. Otherwise `answer` panics, and shows

@@ -98,16 +98,16 @@ fn IdSwap.check_next(self, call: SwapCall?) {
   )
 }
 
+// Those that go through `fresh` come first, since a miss names just the first that clashes.
 fn held_ids(calls: [SwapCall], search: IdSearch) -> List<Id> {
-  var held = Set<Id>(), kinds_by_text = Map<Text, List<Text>>()
+  var held = Set<Id>()
   for call in calls {
-    match call {
-      :fresh(id) => if not id.text.is_empty() { held.add(id) }
-      :fresh_within(text, kinds) => kinds_by_text.get_or_insert(text, []).extend(kinds)
-    }
+    if call is :fresh(id) and not id.text.is_empty() { held.add(id) }
   }
 
-  for text, kinds in kinds_by_text { held.extend(search.ids_in(text, kinds)) }
+  for call in calls {
+    if call is :fresh_within(text, kinds) { held.extend(search.ids_in(text, kinds)) }
+  }
 
   held.into_list()
 }

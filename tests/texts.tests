@@ -50,9 +50,10 @@ test "an identifier isn't hidden by one that lost to another kind" {
 }
 
 test "a user can get a fresh identifier after a reply whose order had its number" {
-  entries: List<(List<Value>, Text)> = [([order("ord-42")], "/ord-42"), ([user("42")], "/42")]
+  path = each("", "/")
+  entries: List<(List<Value>, Text)> = [([order("ord-42")], "{path}ord-42"), ([user("42")], "/42")]
   var replay = replay_of(entries, swap_kinds(_, _, both_kinds()))
-  expect replay.answer([order("ord-50")]) == "/ord-50"
+  expect replay.answer([order("ord-50")]) == "{path}ord-50"
   expect replay.answer([user("43")]) == "/43"
 }
 
