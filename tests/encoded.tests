@@ -1,7 +1,7 @@
 // Checks identifiers that a reply's text has percent-encoded.
 
 import cassette { IdSwap, Value, id }
-import ./replays { replay_of }
+import ./replays { can_be_fresh_after, replay_of }
 
 fn swap_text(edit text: Text, edit ids: IdSwap) { text = ids.fresh_within(text) }
 
@@ -22,4 +22,126 @@ test "an identifier that went out encoded can't get a fresh one later" {
   expect replay.answer([]) == "/u/a%2Fb"
   expect replay.answer([id("c/d")]) fails cassette.Miss { .. }
   expect replay.answer([id("a/b")]) succeeds
+}
+
+// The rest is a slow model, written from the rules.
+
+fn is_alphanumeric(byte: u8) -> Bool { byte is 'a'..='z' | 'A'..='Z' | '0'..='9' }
+
+fn encoded(text: Str) -> Text {
+  text.bytes
+    .map(byte => if is_alphanumeric(byte) or byte is '-' | '.' | '_' | '~' {
+      "{Char(byte)}"
+    } else {
+      "%{Int(byte).hex(2).upper_ascii()}"
+    })
+    .join("")
+}
+
+test "an identifier is found encoded, whatever character it has" {
+  mark = Char(u8(each(0..256)))
+  expect swapped("?to={encoded("a{mark}1")}&", [("a{mark}1", "b{mark}2")])
+    == "?to={encoded("b{mark}2")}&"
+}
+
+// There are few pieces, so that one identifier is often another's encoding, or overlaps it.
+table Piece     | written: Str {
+  letter        | "a"
+  slash         | "/"
+  encoded_slash | "%2F"
+  small_slash   | "%2f"
+  accented      | "é"
+}
+
+type Kind = order | user
+data Name { first: Piece, second: Piece?, kind: Kind, is_changed: Bool }
+type Names = List<Name> where 1 <= it.size <= 5
+type Part = piece(Piece) | plain(u8) | once(u8) | twice(u8)
+
+fn Name.recorded(self) -> Text { "{@first.written}{@second?.written else ""}" }
+
+fn Name.fresh(self) -> Text {
+  if @is_changed { "<{@kind} {@recorded()}>" } else { @recorded() }
+}
+
+fn Name.pair(self) -> (Value, Value) { (id(@recorded(), @kind.name), id(@fresh(), @kind.name)) }
+
+fn Part.written(self, names: [Name]) -> Text {
+  match self {
+    :piece(piece) => piece.written
+    :plain(pick) => names[Int(pick) % names.size].recorded()
+    :once(pick) => encoded(names[Int(pick) % names.size].recorded())
+    :twice(pick) => encoded(encoded(names[Int(pick) % names.size].recorded()))
+  }
+}
+
+// A way to read the text at some place.
+data Reading { name: Name, is_plain: Bool, written: Text, fresh: Text }
+
+fn splits_run(text: [u8], at: Int) -> Bool {
+  0 < at < text.size and is_alphanumeric(text[at - 1]) and is_alphanumeric(text[at])
+}
+
+// Returns the readings that win here. Every % in these texts begins an escape.
+fn readings_at(text: [u8], at: Int, names: [Name]) -> List<Reading> {
+  if splits_run(text, at) and not (at >= 3 and text[at - 3] == '%') { return [] }
+
+  found = names
+    .flat_map(name => [
+      Reading { name, is_plain: true, written: name.recorded(), fresh: name.fresh() },
+      Reading {
+        name,
+        is_plain: false,
+        written: encoded(name.recorded()),
+        fresh: encoded(name.fresh()),
+      },
+    ])
+    .filter(
+      each => text[at..].starts_with(each.written) and not splits_run(text, at + each.written.size)
+    )
+
+  best = found.map(each => (each.written.size, each.is_plain)).max()
+  found.filter(each => best == (each.written.size, each.is_plain))
+}
+
+// Returns the names that the text holds, and the text with them swapped.
+fn read_text(text: [u8], names: [Name]) -> (List<Name>, List<u8>) {
+  var held = List<Name>(), output = List<u8>(), at = 0
+  while at < text.size {
+    here = readings_at(text, at, names)
+    held.extend(here.map(each => each.name))
+    if (here.first_where(each => each.name.is_changed) else here.first()) is some(winner) {
+      output.extend(winner.fresh)
+      at += winner.written.size
+    } else {
+      output.push(text[at])
+      at += 1
+    }
+  }
+
+  (held, output)
+}
+
+fn swap_both(edit text: Text, edit ids: IdSwap) {
+  text = ids.fresh_within(text, "order", also: ["user"])
+}
+
+test "a text holds and swaps what a slow reading finds, plain or encoded" (
+  drawn: Names,
+  parts: List<Part>,
+) {
+  names = Map
+    .of(drawn, name => ((name.recorded(), name.kind), name))
+    .values()
+    .sorted_by(name => Int(name.kind))
+  text = parts.map(part => part.written(names)).join(each("", " "))
+  (held, expected) = read_text(text.bytes, names)
+  request = names.map(name => name.pair().0)
+
+  var replay = replay_of([(request, text)], swap_both)
+  expect replay.answer(names.map(name => name.pair().1)).bytes == expected
+
+  for name in names.filter(name => name.is_changed) {
+    expect can_be_fresh_after(text, swap_both, name.pair(), request) != held.has(name)
+  }
 }

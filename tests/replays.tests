@@ -20,6 +20,21 @@ pub fn replay_of<Reply: Owned + Copy>(
 fn id_fields(request: List<Value>) -> List<Field> { request.map(value => field("id", value)) }
 fn one_conversation(_request: List<Value>) -> Value { exact("all") }
 
+// Sends the text out before any request has brought an identifier. Returns whether the pair's
+// recorded identifier can then be given its fresh one.
+pub fn can_be_fresh_after(
+  text: Text,
+  take swap_ids: fn(edit Text, edit IdSwap),
+  pair: (Value, Value),
+  all_ids: List<Value>,
+) -> Bool {
+  entries: List<(List<Value>, Text)> = [([], text), ([pair.0], ""), (all_ids, "")]
+  var replay = replay_of(entries, swap_ids)
+  expect replay.answer([]) == text
+  _ = replay.answer([pair.1]) catch _ { return false }
+  true
+}
+
 // Returns the reply, or none if `answer` panics because a call differs.
 pub fn unless_panics<Request: Owned + Copy, Reply: Owned + Copy>(
   replay: Replay<Request, Reply>,

@@ -2,7 +2,7 @@
 
 import cassette { IdSwap, Value, id }
 import json
-import ./replays { order, replay_of, user }
+import ./replays { can_be_fresh_after, order, replay_of, user }
 
 fn swap_orders(edit text: Text, edit ids: IdSwap) { text = ids.fresh_within(text, "order") }
 
@@ -89,23 +89,7 @@ fn read_names(letters: [Letter], names: [Name]) -> (List<Name>, Text) {
   (held, parts.join("-"))
 }
 
-// Sends the text out before any request has brought an identifier, and then tries a fresh one.
-fn can_be_fresh_after(
-  text: Text,
-  take swap_ids: fn(edit Text, edit IdSwap),
-  name: Name,
-  all_ids: List<Value>,
-) -> Bool {
-  entries: List<(List<Value>, Text)> = [
-    ([], text),
-    ([id(name.recorded(), name.kind.name)], ""),
-    (all_ids, ""),
-  ]
-  var replay = replay_of(entries, swap_ids)
-  expect replay.answer([]) == text
-  _ = replay.answer([id(name.fresh(), name.kind.name)]) catch _ { return false }
-  true
-}
+fn Name.pair(self) -> (Value, Value) { (id(@recorded(), @kind.name), id(@fresh(), @kind.name)) }
 
 test "a text holds just the identifiers that are met when it's read from the left" (
   drawn: List<Name>,
@@ -122,7 +106,7 @@ test "a text holds just the identifiers that are met when it's read from the lef
 
   // If the text goes out first, all the identifiers that it doesn't hold can still be fresh.
   for name in names {
-    expect can_be_fresh_after(text, swap_kinds(_, _, kinds), name, request) != held.has(name)
+    expect can_be_fresh_after(text, swap_kinds(_, _, kinds), name.pair(), request) != held.has(name)
   }
 }
 
@@ -172,7 +156,7 @@ test "a reply holds just what each of its calls would find alone" (
     == readings.map(reading => reading.1).join("\n")
 
   for name in names {
-    expect can_be_fresh_after(text, swap_lines(_, _, searches), name, request)
+    expect can_be_fresh_after(text, swap_lines(_, _, searches), name.pair(), request)
       != readings.any(reading => reading.0.has(name))
   }
 }
