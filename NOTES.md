@@ -1,9 +1,9 @@
 # Notes
 
 ## Open questions about the spec
-- **Should an identifier be found where it's escaped itself, as `a/b` is in `a%2Fb`?** Taken as no,
-  since nothing says how to escape the fresh one. It goes out as recorded, as does one that follows
-  a double escape such as `%252F`. `swap_ids` has to decode such a text first.
+- **May an identifier end at an escape that a letter or a digit follows, as `a/` does in `a%2Fb`?**
+  Taken as no, since word edges go by the text as it's written, and only an identifier's start has
+  an exception for escapes. So `José` isn't found in `Jos%C3%A9e`, though it is in `Josée`.
 
 ## Rules that always hold
 1. No recorded reply is given twice, unless I marked it repeatable.
@@ -11,8 +11,8 @@
    have to take turns.
 3. I only get a reply that was recorded for a request with the same fields and conversation key,
    apart from fresh identifiers.
-4. A recorded identifier has the same fresh one throughout a replay, in requests and in replies, and
-   no two share one.
+4. A recorded identifier has the same fresh one throughout a replay, in requests and in replies,
+   whether it's plain or percent-encoded as README.md says, and no two share one.
 5. A refused request uses nothing up, and tells me the closest entry and how it differs.
 6. The final report lists exactly the entries that were never used.
 7. I never get a reply from a `swap_ids` whose calls differ from those that it makes when no
@@ -37,8 +37,8 @@
 - A request is refused if its reply would send out a recorded identifier that's already the fresh
   one of another. Giving the two different kinds avoids that.
 - `fresh_within` only finds identifiers that some recorded request has. It never splits a run of
-  ASCII letters and digits, except after an escape such as `%2F`, `\n` or `\u003c`, and it prefers
-  the longest.
+  ASCII letters and digits, except that an identifier may start right after an escape such as `%2F`,
+  `\n` or `\u003c`. That goes by the text as it's written, and not as it would be decoded.
 - A text doesn't count as holding an identifier that loses an overlap in it.
 - Two calls differ if one is `fresh` and the other `fresh_within`, or if they list their kinds in
   another order. A call with an empty text counts too.

@@ -80,6 +80,11 @@ reply.url = ids.fresh_within(reply.url, "order", also: ["user"])
 Each call stands alone: what it returns, and which identifiers its text holds, don't depend on other
 calls. Where identifiers overlap in it, the leftmost wins, and then the longest.
 
+`fresh_within` also finds an identifier that's percent-encoded, with every byte but ASCII letters,
+digits and `-._~` written as `%XX` in capitals, and puts the fresh one in the same way. So
+`?to=ann%2B41%40x.io` can become `?to=ann%2B97%40x.io`. Where the same stretch is one identifier as
+it stands and another encoded, the one as it stands wins.
+
 `swap_ids` runs more than once for a reply, the first time with no identifier changed. It has to make
 the same calls every time: the same texts and kinds, in the same order, with none added or left out.
 So pass each recorded text once, and sort or join afterwards. Otherwise `answer` panics, and shows
@@ -103,6 +108,10 @@ so it's slow if thousands of those can't take it because of their identifiers.
   before anything tells them apart. To avoid that, have them differ in a field of the first request.
 - One text can't tell user 7 from order 7. The first kind listed that changes it wins, so take such
   a text apart, and pass each part under its own kind.
+- If a recorded identifier needs no encoding, its fresh one goes in as it is, even in a URL where it
+  would need encoding.
+- No other spelling is found, such as `a%2fb` or `a%252Fb` for `a/b`, or `a+b` for `a b`. Nor is an
+  identifier after a double escape, as in `%252Fk-41`. Those go out as recorded.
 
 ## What's proved
 These are proved of the calls that you make, from `Replay.new` through `answer` to `finish`.

@@ -2,34 +2,44 @@
 
 import ./fields { Id }
 
-pub type IdSearch { kinds: Map<Text, Words> }
+// Both maps are by kind. `encoded` has the percent-encoded spelling of each identifier that needs
+// one.
+pub type IdSearch { plain: Map<Text, Words>, encoded: Map<Text, Words> }
 
-// The identifiers of one kind. They're usually all of one or two sizes, so a search looks up just
+// The spellings of one kind. They're usually all of one or two sizes, so a search looks up just
 // those at each place.
 type Words { texts: Set<Text> = Set(), sizes_descending: List<Size> = [] }
 
 pub fn IdSearch.new(ids: [Id]) -> IdSearch {
-  var kinds = Map<Text, Words>()
+  var plain = Map<Text, Words>(), encoded = Map<Text, Words>()
   for id in ids {
     if id.text.is_empty() { continue }  // It would be found everywhere.
 
-    edit words = kinds.get_or_insert(id.kind, Words {})
-    words.texts.add(id.text)
-    words.sizes_descending.push_unique(id.text.size)
+    plain.get_or_insert(id.kind, Words {}).add(id.text)
+    spelling = id.text.percent_encode()
+    if spelling != id.text { encoded.get_or_insert(id.kind, Words {}).add(spelling) }
   }
 
-  for _, edit words in kinds { words.sizes_descending.sort_by(size => -size) }
-
-  IdSearch { kinds }
+  IdSearch { plain, encoded }
 }
 
-// Returns the text with each identifier of these kinds replaced. If one is of several kinds, the
-// first kind that changes it wins.
+fn Words.add(edit self, text: Str) {
+  @texts.add(text)
+  if not @sizes_descending.has(text.size) {
+    @sizes_descending.insert(@sizes_descending.count(size => size > text.size), text.size)
+  }
+}
+
+// Returns the text with each identifier of these kinds replaced, and encoded if it was found that
+// way. If one is of several kinds, the first kind that changes it wins.
 pub fn IdSearch.replace_all(self, text: Str, kinds: [Text], fresh_for: fn(Id) -> Text) -> Text {
   var output = "", copied: Size = 0
   for (start, end) in @find_all(text, kinds) {
     word = text[start..end]
-    choices = @ids_for(word, kinds).map(id => fresh_for(id))
+    choices = @ids_for(word, kinds).map(id => {
+      if id.text == word { fresh_for(id) } else { fresh_for(id).percent_encode() }
+    })
+
     output.add(text[copied..start])
     output.add(choices.first_where(choice => choice != word) else word)
     copied = end
@@ -44,19 +54,27 @@ pub fn IdSearch.ids_in(self, text: Str, kinds: [Text]) -> List<Id> {
   @find_all(text, kinds).flat_map(((start, end)) => @ids_for(text[start..end], kinds))
 }
 
-fn IdSearch.has(self, text: Str, kind: Str) -> Bool {
-  @kinds.get(kind) is some(words) and words.texts.has(text)
+// Returns the identifiers that a word from `find_all` stands for, in the order of their kinds. It's
+// only decoded if none of the kinds has it as it stands.
+fn IdSearch.ids_for(self, word: Str, kinds: [Text]) -> List<Id> {
+  as_written = @ids_with_text(word, kinds)
+  if not as_written.is_empty() { return as_written }
+
+  decoded = word.percent_decode() else panic("a word that isn't an id is the encoding of one")
+  @ids_with_text(decoded, kinds)
 }
 
-// Returns the identifiers that have this text, in the order of their kinds.
-fn IdSearch.ids_for(self, text: Str, kinds: [Text]) -> List<Id> {
-  kinds.filter_map(kind => if @has(text, kind) { Id { text, kind } } else { none })
+fn IdSearch.ids_with_text(self, text: Str, kinds: [Text]) -> List<Id> {
+  kinds.filter_map(kind => {
+    if @plain.get(kind) is some(words) and words.texts.has(text) { Id { text, kind } } else { none }
+  })
 }
 
 // Returns the start and the end of each identifier of these kinds, unless it's part of a longer run
 // of ASCII letters and digits. The longest wins where several start together, and none overlap.
 fn IdSearch.find_all(self, text: Str, kinds: [Text]) -> List<(Size, Size)> {
-  wanted: List<read Words> = kinds.filter_map(kind => @kinds.get(kind))
+  var wanted: List<read Words> = kinds.filter_map(kind => @plain.get(kind))
+  if text.has('%') { wanted.append(kinds.filter_map(kind => @encoded.get(kind))) }
 
   var found = List<(Size, Size)>(), end: Size = 0
   for at in 0..text.size {

@@ -68,6 +68,8 @@ pub fn IdSwap.fresh(edit self, recorded: Str, kind: Str = "") -> Text {
 // has, unless it's only part of a longer run of ASCII letters and digits. This can't tell an
 // identifier from other text that looks like it, so use `fresh` for short ones such as "1".
 //
+// It also finds an identifier as `percent_encode` spells it, and then encodes the fresh one too.
+//
 // Pass each recorded text once. If it holds several kinds, list the rest in `also`. Where an
 // identifier is of more than one of them, the first that changes it wins.
 pub fn IdSwap.fresh_within(edit self, text: Str, kind: Str = "", also: [Text] = []) -> Text {

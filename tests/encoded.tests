@@ -24,6 +24,29 @@ test "an identifier that went out encoded can't get a fresh one later" {
   expect replay.answer([id("a/b")]) succeeds
 }
 
+test "no other spelling is found" {
+  expect swapped("a%2Fb a%2fb xa%2Fb a%252Fb", [("a/b", "c d")]) == "c%20d a%2fb xa%2Fb a%252Fb"
+  expect swapped("a+b %61%20b", [("a b", "c")]) == "a+b %61%20b"
+}
+
+test "an identifier as it stands wins over another that's encoded" {
+  fresh = each("z", "a%2Fb")
+  expect swapped("a%2Fb", [("a/b", "c d"), ("a%2Fb", fresh)]) == fresh
+}
+
+test "a fresh identifier goes in as it is if the recorded one needs no encoding" {
+  expect swapped("?next=%2Fk-41", [("k-41", "k/97")]) == "?next=%2Fk/97"
+}
+
+test "an encoded identifier is found after an escape, but not after a double one" {
+  expect swapped("%2Fa%2Fb %252Fa%2Fb", [("a/b", "c/d")]) == "%2Fc%2Fd %252Fa%2Fb"
+}
+
+test "word edges and overlaps go by the text as it's written" {
+  expect swapped("Jos%C3%A9 Jos%C3%A9e", [("José", "Zoë")]) == "Zo%C3%AB Jos%C3%A9e"
+  expect swapped("a%2Fb a%2Fc", [("a", "x"), ("b", "y"), ("a/b", "z")]) == "z x%2Fc"
+}
+
 // The rest is a slow model, written from the rules.
 
 fn is_alphanumeric(byte: u8) -> Bool { byte is 'a'..='z' | 'A'..='Z' | '0'..='9' }
