@@ -43,3 +43,8 @@ refused 'reply = ids.fresh(ids.fresh_within(ids.fresh(reply)))' \
 
 refused 'if ids.fresh(reply) == reply { reply = ids.fresh_within(reply) }' \
   'number = 2' 'actual = "no call"' 'expected = "fresh_within(\"1\")"'
+
+# The calls of a copy wouldn't be compared with the rehearsal's.
+refused 'var other = copy ids
+  if ids.fresh(reply) == reply { reply = other.fresh_within(reply) }' \
+  "can't be copied"
