@@ -89,7 +89,7 @@ it stands and another encoded, the one as it stands wins.
 the same calls every time: the same texts and kinds, in the same order, with none added or left out.
 So pass each recorded text once, and sort or join afterwards. Otherwise `answer` panics, and shows
 the first call that differs. Stet prints a panic's values in a test or a `--dev` build, and leaves
-them out of other builds.
+them out of other builds. An `IdSwap` can't be copied, so pass it to a helper with `edit`.
 
 Requests and replies can be of any type that owns its data, as long as replies can be copied. Only
 saving a recording as JSON needs them to be `Json`. The package uses no ports, so you store the

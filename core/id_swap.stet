@@ -10,7 +10,8 @@ import ./id_map { IdMap }
 import ./id_search { IdSearch }
 import ./swap_call { SwapCall, spell }
 
-pub type IdSwap {
+// It's unique because the calls on a copy would go unnoted.
+pub unique type IdSwap {
   search: read IdSearch,
   ids: read IdMap,
   rehearsed: [SwapCall]?,  // The calls that have to be made, or none if this is the rehearsal.
