@@ -132,6 +132,7 @@ pub fn Replay.new(
   claim every at, entry in result.recording.entries {
     if id_swap.rehearse(entry.reply, result.swap_ids, result.search) returns rehearsal {
       result.player.script.steps[at].reply_ids == rehearsal.ids
+        and result.rehearsed[at] == rehearsal.calls
     }
   }
 

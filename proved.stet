@@ -70,3 +70,33 @@ pub fn carry(recorded: Id, search: IdSearch, ids: IdMap) -> (List<Id>, Id) {
   rehearsal = rehearse(recorded, swap_one, search)
   (rehearsal.ids, perform(recorded, swap_one, search, rehearsal.calls, ids))
 }
+
+fn swap_twice(edit reply: Id, edit ids: IdSwap) {
+  swap_one(edit reply, edit ids)
+  swap_one(edit reply, edit ids)
+}
+
+// Passing an identifier twice by mistake never gives a wrong reply, even if it has traded places.
+pub fn carry_twice(recorded: Id, search: IdSearch, ids: IdMap) -> Id {
+  require not recorded.text.is_empty() and ids.fresh_for.has(recorded)
+
+  claim result.text == ids.fresh_for[recorded].text
+
+  perform(recorded, swap_twice, search, rehearse(recorded, swap_twice, search).calls, ids)
+}
+
+fn swap_two(edit reply: (Id, Id), edit ids: IdSwap) {
+  before = copy reply.0.text
+  swap_one(edit reply.0, edit ids)
+  if reply.0.text == before { swap_one(edit reply.1, edit ids) }
+}
+
+// Nor does leaving out the second of two identifiers once the first has changed.
+pub fn carry_skipping(first: Id, second: Id, search: IdSearch, ids: IdMap) -> Id {
+  require not second.text.is_empty() and ids.fresh_for.has(second)
+
+  claim result.text == ids.fresh_for[second].text
+
+  calls = rehearse((first, second), swap_two, search).calls
+  perform((first, second), swap_two, search, calls, ids).1
+}

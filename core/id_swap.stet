@@ -17,6 +17,10 @@ pub unique type IdSwap {
   rehearsed: [SwapCall]?,  // The calls that have to be made, or none if this is the rehearsal.
   calls: List<SwapCall> = [],
 }
+  // No call returns unless it's the one that the rehearsal made at that turn.
+  claim if @rehearsed is some(expected) {
+    @calls.size <= expected.size and @calls == expected[..@calls.size]
+  }
 
 // The identifiers that a reply holds, and the calls that `swap_ids` makes for it.
 pub data Rehearsal { ids: List<Id>, calls: List<SwapCall> }
@@ -26,6 +30,8 @@ pub fn rehearse<Reply: Owned + Copy>(
   swap_ids: fn(edit Reply, edit IdSwap),
   search: IdSearch,
 ) -> Rehearsal {
+  claim is_held_by(result.ids, result.calls, search)
+
   ids = IdMap.new()
   var scratch = copy reply, swap = IdSwap { search, ids, rehearsed: none }
   swap_ids(edit scratch, edit swap)
@@ -74,6 +80,12 @@ pub fn IdSwap.fresh(edit self, recorded: Str, kind: Str = "") -> Text {
 // Pass each recorded text once. If it holds several kinds, list the rest in `also`. Where an
 // identifier is of more than one of them, the first that changes it wins.
 pub fn IdSwap.fresh_within(edit self, text: Str, kind: Str = "", also: [Text] = []) -> Text {
+  claim identical(self, IdSwap { ..old self, calls: @calls })
+  claim @calls.size == (old @calls).size + 1 and @calls[..@calls.size - 1] == old @calls
+  claim @calls.last() is some(:fresh_within(noted, noted_kinds))
+    and noted == text
+    and noted_kinds == [Text(kind)] + also
+
   var kinds: List<Text> = [kind]
   kinds.extend(also)
   output = @search.replace_all(text, kinds, id => @partner_of(id))
@@ -103,14 +115,39 @@ fn IdSwap.check_next(self, call: SwapCall?) {
 
 // Those that go through `fresh` come first, since a miss names just the first that clashes.
 fn held_ids(calls: [SwapCall], search: IdSearch) -> List<Id> {
+  claim is_held_by(result, calls, search)
+
   var held = Set<Id>()
-  for call in calls {
+  for done, call in calls {
+    invariant every id: Id {
+      held.has(id) == any each in calls[..done] { each is :fresh(_) and holds(each, id, search) }
+    }
+
     if call is :fresh(id) and not id.text.is_empty() { held.add(id) }
   }
 
-  for call in calls {
+  for done, call in calls {
+    invariant every id: Id {
+      held.has(id)
+        == any at, each in calls { (each is :fresh(_) or at < done) and holds(each, id, search) }
+    }
+
     if call is :fresh_within(text, kinds) { held.extend(search.ids_in(text, kinds)) }
   }
 
   held.into_list()
+}
+
+// Whether these are just the identifiers that each call would find if it were the only one.
+spec fn is_held_by(ids: [Id], calls: [SwapCall], search: IdSearch) -> Bool {
+  every id: Id {
+    ids.has(id) == any call in calls { holds(call, id, search) }
+  }
+}
+
+spec fn holds(call: SwapCall, id: Id, search: IdSearch) -> Bool {
+  match call {
+    :fresh(asked) => asked == id and not id.text.is_empty()
+    :fresh_within(text, kinds) => search.ids_in(text, kinds).has(id)
+  }
 }
