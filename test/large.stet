@@ -108,11 +108,9 @@ fn sorted_ids(run: Text) -> List<Text> {
   List.filled_by(entry_count, number => "{run}-{number.zero_pad(6)}")
 }
 
-fn sorted_fields(orders: List<Text>) -> List<Field> {
-  orders.map(order => field("order", id(order)))
-}
+fn list_fields(orders: List<Text>) -> List<Field> { orders.map(order => field("order", id(order))) }
 
-fn sorted_conversation(_orders: List<Text>) -> Value { exact("all") }
+fn list_conversation(_orders: List<Text>) -> Value { exact("all") }
 
 fn swap_sorted(edit links: List<Text>, edit ids: IdSwap) {
   rows = links.map(link => (ids.fresh(link), ids.fresh_within(link))).sorted()
@@ -124,14 +122,34 @@ fn run_sorted_reply() {
   started = Clock.monotonic()
   var recording = Recording<List<Text>, List<Text>>.new()
   recording.add(sorted_ids("old"), sorted_ids("old"))
-  var replay = Replay.new(recording, sorted_fields, sorted_conversation, swap_sorted)
+  var replay = Replay.new(recording, list_fields, list_conversation, swap_sorted)
   if replay.answer(sorted_ids("new").reversed()) != sorted_ids("new") { fail WrongLinks {} }
 
   Console.print("sorted_reply: {Clock.monotonic() - started}")
+}
+
+fn addresses(run: Str) -> List<Text> {
+  List.filled_by(entry_count, number => "{run}+{number}@x.io")
+}
+
+fn encoded_links(run: Str) -> Text {
+  addresses(run).map(address => "/confirm?to={address.percent_encode()}").join(" ")
+}
+
+// One long text holds many identifiers, all of them encoded.
+fn run_encoded_reply() {
+  started = Clock.monotonic()
+  var recording = Recording<List<Text>, Text>.new()
+  recording.add(addresses("old"), encoded_links("old"))
+  var replay = Replay.new(recording, list_fields, list_conversation, swap_ids)
+  if replay.answer(addresses("new")) != encoded_links("new") { fail WrongLinks {} }
+
+  Console.print("encoded_reply: {Clock.monotonic() - started}")
 }
 
 fn main() {
   for shape in Shape.all { run_shape(shape) }
   run_wide_reply()
   run_sorted_reply()
+  run_encoded_reply()
 }
