@@ -70,8 +70,7 @@ for both. To try it, run `stet build demo/main.stet -o tmp/demo && tmp/demo`.
 | `replay.finish()` | Fails with that report, unless both lists are empty. |
 
 If orders and users are numbered separately, give each a kind, as in `id(text, "order")`, and pass
-the same kind to `fresh` and `fresh_within`. If one text holds both, list all its kinds in one
-call:
+the same kind to `fresh` and `fresh_within`. If one text holds both, list all its kinds in one call:
 
 ```stet
 reply.url = ids.fresh_within(reply.url, "order", also: ["user"])
@@ -85,11 +84,11 @@ digits and `-._~` written as `%XX` in capitals, and puts the fresh one in the sa
 `?to=ann%2B41%40x.io` can become `?to=ann%2B97%40x.io`. Where the same stretch is one identifier as
 it stands and another encoded, the one as it stands wins.
 
-`swap_ids` runs more than once for a reply, the first time with no identifier changed. It has to make
-the same calls every time: the same texts and kinds, in the same order, with none added or left out.
-So pass each recorded text once, and sort or join afterwards. Otherwise `answer` panics, and shows
-the first call that differs. Stet prints a panic's values in a test or a `--dev` build, and leaves
-them out of other builds. An `IdSwap` can't be copied, so pass it to a helper with `edit`.
+`swap_ids` runs more than once for a reply, the first time with no identifier changed. It has to
+make the same calls every time: the same texts and kinds, in the same order, with none added or left
+out. So pass each recorded text once, and sort or join afterwards. Otherwise `answer` panics, and
+shows the first call that differs. Stet prints a panic's values in a test or a `--dev` build, and
+leaves them out of other builds. An `IdSwap` can't be copied, so pass it to a helper with `edit`.
 
 Requests and replies can be of any type that owns its data, as long as replies can be copied. Only
 saving a recording as JSON needs them to be `Json`. The package uses no ports, so you store the
@@ -138,8 +137,9 @@ These are proved of the calls that you make, from `Replay.new` through `answer` 
 ### Where the proofs stop
 - They say which entry answers, and stop where its reply is fetched and handed to your `swap_ids`.
   It's proved that `fresh` returns the partner for its text and kind, and that a reply which is a
-  single identifier is found to hold just that one, and comes out as its partner. For other replies,
-  finding their identifiers and putting the fresh ones in is only tested.
+  single identifier is found to hold just that one, and comes out as its partner. It's also proved
+  that a reply counts as holding just what each of its calls finds alone. The search inside a text,
+  and putting the fresh identifiers in other replies, are only tested.
 - `Replay` is generic, so its claims are proved for the types and functions of the demo and of
   test/large.stet, and for Int. The part that compares requests and chooses an entry never sees your
   types, and is proved for all requests.
@@ -148,12 +148,16 @@ These are proved of the calls that you make, from `Replay.new` through `answer` 
 ## What's checked as it runs
 - `Replay.new` calls `swap_ids` on each reply with no identifier changed, to learn which it holds.
   Each call that it makes in `answer` is compared with the one that it made then. `answer` panics at
-  the first that differs, or if any is left out.
+  the first that differs, or if any is left out. Only the calls are compared, so two mistakes can
+  hide each other, as when swapped texts are sorted back into the recorded order and passed again.
 
 ## What's only tested
 - Fetching the chosen entry's reply, and putting the fresh identifiers in it. Whole replays, with
   two kinds of identifier, are compared with a slow model on generated recordings.
-- All of `fresh_within`: finding identifiers inside a text, and swapping several kinds in one.
+- What `fresh_within` finds and returns, for several kinds and for encoded identifiers. It's
+  compared with slow readings of generated texts.
+- That `answer` panics just when the calls differ, which is compared with a slow model on generated
+  `swap_ids` functions, and what the panic shows.
 - The order of a miss's differences and of the unused entries, and the wording of misses and
   reports.
 - Saving as JSON, and tasks that share a replay.
