@@ -1,9 +1,10 @@
 # Notes
 
 ## Open questions about the spec
-- **May an identifier end at an escape that a letter or a digit follows, as `a/` does in `a%2Fb`?**
-  Taken as no, since word edges go by the text as it's written, and only an identifier's start has
-  an exception for escapes. So `José` isn't found in `Jos%C3%A9e`, though it is in `Josée`.
+- **Is a URL's `#fragment` part of its last segment or parameter?** The ticket doesn't mention
+  fragments. Taken as no: it's a field of its own, which is decoded and compared exactly.
+- **Is a body that starts with a byte-order mark JSON?** Taken as no, since JSON's grammar has none.
+  So it's compared whole, and in a reply it goes out as recorded.
 
 ## Rules that always hold
 1. No recorded reply is given twice, unless I marked it repeatable.
@@ -17,6 +18,9 @@
 6. The final report lists exactly the entries that were never used.
 7. I never get a reply from a `swap_ids` whose calls differ from those that it makes when no
    identifier changes.
+8. Two URLs or JSON bodies match just when they're the same by README.md's rules, apart from fresh
+   identifiers and what I left out.
+9. A JSON reply is still JSON, and changes only at the paths that I named.
 
 ## Other rules
 - A request can't skip an entry of its conversation, even a repeatable one.
@@ -39,11 +43,27 @@
 - `fresh_within` only finds identifiers that some recorded request has. It never splits a run of
   ASCII letters and digits, except that an identifier may start right after an escape such as `%2F`,
   `\n` or `\u003c`. That goes by the text as it's written, and not as it would be decoded.
+- An identifier can't end at an escape that a letter or a digit follows. So `a/` isn't found in
+  `a%2Fb`, nor `José` in `Jos%C3%A9e`, though it is in `Josée`.
 - A text doesn't count as holding an identifier that loses an overlap in it.
-- Two calls differ if one is `fresh` and the other `fresh_within`, or if they list their kinds in
-  another order. A call with an empty text counts too.
+- Two calls differ if they aren't the same one of `fresh`, `fresh_within` and `fresh_json`, or if
+  they list their kinds or paths in another order. A call with an empty text counts too, and so does
+  one with a body that isn't JSON.
 - A miss only lists a clash in the entry's reply if the request has no differences, and then just
   one.
 - A different conversation key counts as one difference. A tie for closest goes to the request's own
   conversation, then to an entry that's next, repeatable, waiting or used, in that order, and then
   to the earliest.
+- A route's other segments are percent-decoded as a URL's are, so `%7B` is a plain brace. A route is
+  malformed if it doesn't decode, has a `?` or a `#`, or has braces that aren't around a whole segment.
+- Braces fit an empty segment too, which is then compared exactly, as any empty identifier is.
+- In a query, `a` is the same as `a=`, and an empty query is the same as none. If a parameter is
+  given two kinds, the first wins.
+- A URL doesn't decode if it has a bad escape or one that isn't UTF-8, even in a left-out parameter.
+  Likewise a body is compared whole even if its fault is inside a left-out member.
+- In a path, `0` fits both item 0 and a member named `0`, while `00` and `-` fit no item. The empty
+  path is the whole body, which can be an identifier but is never left out.
+- An object whose members are all left out is the same as `{}`.
+- Half of a surrogate pair, such as a lone `\ud83d`, only matches the same half, and a reply keeps
+  it. A string that has one can be searched, but is never an identifier itself.
+- A malformed path or route panics even if the text is bad input, or an earlier one fits.
