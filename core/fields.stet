@@ -98,8 +98,18 @@ pub Place is Shown {
   }
 }
 
+// A body can have thousands of fields, which would bury a miss's differences.
+const shown_field_count = 10
+
 pub Summary is Shown {
   fn text(self) -> Text {
-    "({@values.map((place, value) => "{place}: {value}").join(", ")})"
+    var parts = List<Text>()
+    for place, value in @values {
+      if parts.size > shown_field_count { break }  // The key comes first, and isn't a field.
+      parts.push("{place}: {value}")
+    }
+
+    if @values.size > parts.size { parts.push("and {@values.size - parts.size} more") }
+    "({parts.join(", ")})"
   }
 }

@@ -23,3 +23,10 @@ test "no field is lost, whatever its name" (key: Value, fields: List<Field>) {
 expect id("") == exact("")
 expect "{exact("a\n")}, {id("7")}, {id("7", "order")}" == `"a\n", id "7", order id "7"`
 expect "{Place.field("tag", 0)}, {Place.field("tag", 1)}" == "tag, tag[1]"
+
+test "a summary shows its key and its first ten fields, and counts the rest" {
+  (count, rest) = each((10, ""), (11, ", and 1 more"), (200, ", and 190 more"))
+  summary = summarize(exact("key"), List.filled_by(count, at => field("f{at}", exact("x"))))
+  first_ten = List.filled_by(10, at => "f{at}: \"x\"").join(", ")
+  expect "{summary}" == "(conversation key: \"key\", {first_ten}{rest})"
+}

@@ -93,3 +93,11 @@ test "an entry that can still be repeated isn't called used up" {
 test "an empty recording has no closest entry" {
   expect "{explain(player_of([]), request("ann", "", ""))}".ends_with("\n  the recording is empty")
 }
+
+test "a miss prints every difference, even in the fields that its requests don't show" {
+  recorded = summarize(exact("ann"), List.filled(30, field("item", exact("tea"))))
+  actual = summarize(exact("ann"), List.filled(30, field("item", exact("jam"))))
+  printed = "{explain(player_of([recorded]), actual)}"
+  expect printed.count(", and 20 more)") == 2
+  expect printed.count(`: recorded "tea", got "jam"`) == 30
+}
