@@ -14,6 +14,7 @@ import ./core/player { Player, is_answer, is_first_choice, is_refusal }
 import ./core/report
 import ./core/script { Step }
 import ./core/swap_call { SwapCall }
+import ./core/urls
 
 // What a request is compared by.
 pub type Field = fields.Field
@@ -89,6 +90,20 @@ pub fn id(text: Str, kind: Str = "") -> Value {
   }
 
   fields.id(text, kind)
+}
+
+// Returns a field for each of a URL's segments and query parameters, or just one if it doesn't
+// decode. In a route such as `/users/{user}`, braces hold a kind and stand for a segment that's an
+// identifier. The first route that fits wins, and a malformed one panics. `ids` has the parameters
+// that hold identifiers, each with its kind, and `leave_out` has those that aren't compared.
+pub fn url_fields(
+  name: Str,
+  url: Str,
+  routes: [Text] = [],
+  ids: [(Text, Text)] = [],
+  leave_out: [Text] = [],
+) -> List<Field> {
+  urls.fields_of(name, url, routes, ids, leave_out)
 }
 
 // One run through a recording.

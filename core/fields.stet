@@ -30,6 +30,21 @@ pub fn id(text: Str, kind: Str = "") -> Value {
 
 pub fn field(name: Str, take value: Value) -> Field { Field { name, value } }
 
+const plain_bytes = ascii_set_where(c => c is 'a'..='z' | 'A'..='Z' | '0'..='9' | '_' | '-')
+
+// Spells a member's or a parameter's name as part of a field's. It's quoted unless it's a plain
+// word, so that it can't be taken for several parts.
+pub fn name_part(name: Str) -> Text {
+  if not name.is_empty() and name.bytes.all(byte => plain_bytes.has(byte)) {
+    name
+  } else {
+    json.quote(name)
+  }
+}
+
+// The one field of a URL or a body that can't be taken apart. No part of another has its name.
+pub fn whole(name: Str, text: Str) -> Field { field("{name} (whole)", exact(text)) }
+
 pub fn summarize(take conversation: Value, fields: [Field]) -> Summary {
   claim is_summary(result, old conversation, fields)
 
