@@ -87,6 +87,7 @@ pub fn id(text: Str, kind: Str = "") -> Value {
   claim match result {
     :exact(same) => text.is_empty() and same.is_empty()
     :id(made) => not text.is_empty() and made.text == text and made.kind == kind
+    :literal(_) | :number_id(_) => false
   }
 
   fields.id(text, kind)

@@ -88,9 +88,11 @@ fn compare_values(
   known: IdMap,
   edit pairs: IdMap,
 ) -> Difference? {
-  if recorded is :id(recorded_id)
-      and actual is some(:id(fresh))
-      and recorded_id.kind == fresh.kind {
+  if recorded.as_id() is some(recorded_id)
+      and actual is some(other)
+      and other.as_id() is some(fresh)
+      and recorded_id.kind == fresh.kind
+      and (recorded is :number_id(_)) == (other is :number_id(_)) {
     pair = Pair { recorded: recorded_id, fresh }
     if (known.conflict_with(pair) else pairs.conflict_with(pair)) is some(conflict) {
       return Difference { place, recorded, actual, conflict }
@@ -180,8 +182,9 @@ pub spec fn is_same_request(recorded: Summary, actual: Summary, ids: IdMap) -> B
 
 pub spec fn is_same_value(recorded: Value, actual: Value, ids: IdMap) -> Bool {
   match recorded {
-    :exact(_) => actual == recorded
+    :exact(_) | :literal(_) => actual == recorded
     :id(id) => actual is :id(fresh) and fresh.kind == id.kind and ids.has(id, fresh)
+    :number_id(id) => actual is :number_id(fresh) and fresh.kind == id.kind and ids.has(id, fresh)
   }
 }
 
@@ -198,10 +201,12 @@ pub spec fn is_real(
     and is_justified(difference, known, pairs)
 }
 
-// Two identifiers of one kind only differ if one of them has another partner, which is named.
+// Two identifiers of one kind, both numbers or neither, only differ if one of them has another
+// partner, which is named.
 spec fn is_justified(difference: Difference, known: IdMap, pairs: IdMap) -> Bool {
-  if difference.recorded is some(:id(id))
-      and difference.actual is some(:id(fresh))
+  if difference.recorded is some(:id(id) | :number_id(id))
+      and difference.actual is some(:id(fresh) | :number_id(fresh))
+      and (difference.recorded is some(:id(_))) == (difference.actual is some(:id(_)))
       and id.kind == fresh.kind {
     difference.conflict is some(pair)
       and (known.has(pair.recorded, pair.fresh) or pairs.has(pair.recorded, pair.fresh))
@@ -235,7 +240,7 @@ spec fn count_at(differences: [Difference], place: Place) -> Int {
 // Whether `actual` has `fresh` in some place where `recorded` has `id`.
 pub spec fn share_a_place(recorded: Summary, actual: Summary, id: Id, fresh: Id) -> Bool {
   any place, value in recorded.values {
-    value == :id(id) and actual.values.get(place) == Value.id(fresh)
+    value.as_id() == id and actual.values.get(place) == value.with_id(fresh)
   }
 }
 

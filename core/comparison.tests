@@ -81,3 +81,18 @@ test "just the fields that differ are listed" (
     }
   }
 }
+
+fn number(text: Str) -> Value { :number_id(Id { text }) }
+
+test "a number never matches a string" {
+  recorded = request([("qty", :literal("1")), ("order", number("1"))])
+  expect differences(recorded, request([("qty", exact("1")), ("order", id("1"))]))
+    == [`qty: recorded 1, got "1"`, `order: recorded id 1, got id "1"`]
+}
+
+test "a number is the same identifier as its text" {
+  recorded = request([("order", number("1")), ("link", id("1"))])
+  expect differences(recorded, request([("order", number("7")), ("link", id("7"))])).is_empty()
+  expect differences(recorded, request([("order", number("7")), ("link", id("8"))]))
+    == [`link: recorded id "1", got id "8", but recorded id "1" is id "7" in this replay`]
+}

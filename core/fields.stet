@@ -7,7 +7,12 @@ import json
 // they have the same text, as order 1 and user 1 do.
 pub data Id { text: Text, kind: Text = "" }
 
-pub type Value = exact(Text) | id(Id)
+// The last two are a JSON body's values that aren't strings. Different cases never match.
+pub type Value =
+  | exact(Text)
+  | id(Id)
+  | literal(Text)  // A number, true, false, null, [] or {}.
+  | number_id(Id)  // The same identifier as the `id` with its text, but written as a number.
 
 pub data Field { name: Text, value: Value }
 
@@ -26,6 +31,22 @@ pub fn exact(text: Str) -> Value { :exact(text) }
 // compared exactly. Otherwise code that forgot to generate one would pass.
 pub fn id(text: Str, kind: Str = "") -> Value {
   if text.is_empty() { :exact("") } else { :id(Id { text, kind }) }
+}
+
+pub fn Value.as_id(self) -> read Id? {
+  match self {
+    :id(found) | :number_id(found) => found
+    :exact(_) | :literal(_) => none
+  }
+}
+
+// Returns the value with another identifier in place of any that it has.
+pub fn Value.with_id(self, other: Id) -> Value {
+  match self {
+    :id(_) => :id(other)
+    :number_id(_) => :number_id(other)
+    :exact(_) | :literal(_) => self
+  }
 }
 
 pub fn field(name: Str, take value: Value) -> Field { Field { name, value } }
@@ -67,7 +88,7 @@ pub fn summarize(take conversation: Value, fields: [Field]) -> Summary {
 }
 
 pub fn Summary.ids(self) -> List<Id> {
-  @values.filter_map((_, value) => if value is :id(found) { copy found } else { none })
+  @values.filter_map((_, value) => if value.as_id() is some(found) { copy found } else { none })
 }
 
 // Whether a summary holds this key and these fields, and nothing else.
@@ -87,10 +108,12 @@ spec fn has_fields(values: Map<Place, Value>, fields: [Field]) -> Bool {
 
 spec fn named(fields: [Field], name: Text) -> [Field] { fields.filter(each => each.name == name) }
 
+fn Id.label(self) -> Text {
+  if @kind.is_empty() { "id" } else { "{@kind} id" }
+}
+
 pub Id is Shown {
-  fn text(self) -> Text {
-    if @kind.is_empty() { "id {json.quote(@text)}" } else { "{@kind} id {json.quote(@text)}" }
-  }
+  fn text(self) -> Text { "{@label()} {json.quote(@text)}" }
 }
 
 pub Value is Shown {
@@ -98,6 +121,8 @@ pub Value is Shown {
     match self {
       :exact(text) => json.quote(text)
       :id(identifier) => "{identifier}"
+      :literal(text) => text
+      :number_id(identifier) => "{identifier.label()} {identifier.text}"
     }
   }
 }

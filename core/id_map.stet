@@ -31,10 +31,8 @@ pub fn IdMap.conflict_with(self, pair: Pair) -> Pair? {
 
 // Returns what this value was in the recording, or none if it's an identifier that's new.
 pub fn IdMap.recorded_value(self, value: Value) -> Value? {
-  match value {
-    :exact(_) => value
-    :id(fresh) => :id(try @recorded_for.get(fresh))
-  }
+  fresh = value.as_id() else return value
+  value.with_id(try @recorded_for.get(fresh))
 }
 
 pub fn IdMap.add(edit self, recorded: Id, fresh: Id) {

@@ -19,7 +19,7 @@ pub fn Openings.new(script: Script) -> Openings {
     if is_opening(script, at) { result.lists(at, script.steps[at].request) }
   }
 
-  requests: List<read Summary> = script.first.filter_map((key, at) => if key is :id(_) {
+  requests: List<read Summary> = script.first.filter_map((key, at) => if key.as_id() is not none {
     script.steps[at].request
   } else {
     none
@@ -33,7 +33,7 @@ pub fn Openings.new(script: Script) -> Openings {
     }
 
     key = step.request.conversation
-    if key is :id(_) and script.first.get(key) == at { openings.add(at, step.request) }
+    if key.as_id() is not none and script.first.get(key) == at { openings.add(at, step.request) }
   }
 
   openings
@@ -47,7 +47,7 @@ fn Openings.add(edit self, at: Size, request: Summary) {
   for place, value in request.values {
     invariant @stays_tidy(old self, at)
 
-    if value is :id(_) { @add_under(:has(place, value), at) }
+    if value.as_id() is not none { @add_under(:has(place, value), at) }
   }
 }
 
@@ -70,12 +70,12 @@ pub fn Openings.best_clue(self, request: Summary, ids: IdMap) -> Clue {
   claim result == @outline_clue(request)
     or (result is :has(place, recorded)
       and request.values.get(place) is some(value)
-      and value is :id(_)
+      and value.as_id() is not none
       and ids.recorded_value(value) == recorded)
 
   var best = @outline_clue(request)
   for place, value in request.values {
-    if value is :exact(_) { continue }  // The outline covers it.
+    if value.as_id() is none { continue }  // The outline covers it.
 
     clue = Clue.has(place, ids.recorded_value(value) else continue)
     if @positions(clue).size < @positions(best).size { best = clue }
@@ -107,18 +107,20 @@ pub fn Openings.drop_claimed(edit self, clue: Clue, steps: [Step], ids: IdMap) {
 }
 
 // Whether a recorded key is an identifier that has no fresh one yet.
-pub fn is_unclaimed(key: Value, ids: IdMap) -> Bool { key is :id(id) and not ids.fresh_for.has(id) }
+pub fn is_unclaimed(key: Value, ids: IdMap) -> Bool {
+  key.as_id() is some(id) and not ids.fresh_for.has(id)
+}
 
 pub spec fn is_opening(script: Script, at: Size) -> Bool {
   at < script.steps.size
-    and script.steps[at].request.conversation is :id(_)
+    and script.steps[at].request.conversation.as_id() is not none
     and script.first.get(script.steps[at].request.conversation) == at
 }
 
 // Whether a position is listed under every clue that its request fits.
 pub spec fn Openings.lists(self, at: Size, request: Summary) -> Bool {
   @positions(@outline_clue(request)).has(at) and every place, value in request.values {
-    value is :exact(_) or @positions(:has(place, value)).has(at)
+    value.as_id() is none or @positions(:has(place, value)).has(at)
   }
 }
 

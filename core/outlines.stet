@@ -28,7 +28,7 @@ fn Outlines.code_at(self, place: Place, request: Summary) -> u32 {
 }
 
 fn outline_of(value: Value) -> Value {
-  if value is :id(id) { :id(Id { text: "", kind: id.kind }) } else { value }
+  if value.as_id() is some(id) { value.with_id(Id { text: "", kind: id.kind }) } else { value }
 }
 
 // Whether two requests differ in nothing but the texts of their identifiers.

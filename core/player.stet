@@ -229,7 +229,7 @@ spec fn brings(step: Step, request: Summary, id: Id, fresh: Id) -> Bool {
 }
 
 spec fn holds(request: Summary, id: Id) -> Bool {
-  any _, value in request.values { value == :id(id) }
+  any _, value in request.values { value.as_id() == id }
 }
 
 proof fn known_values_agree(step: Step, request: Summary, known: IdMap) {

@@ -69,3 +69,14 @@ test "a refused request pairs nothing" {
   expect player.play(request(id("x"), "sell")) is none
   expect player.play(request(id("y"), "buy")) == 0
 }
+
+fn keyed(key: Value) -> Summary { summarize(key, []) }
+
+test "a number that's an identifier can be a conversation key" {
+  recorded = Step { request: keyed(:number_id(Id { text: "1" })), is_repeatable: false }
+  var player = Player.new([recorded, recorded])
+  expect player.play(keyed(id("7"))) is none
+  expect player.play(keyed(:number_id(Id { text: "7" }))) == 0
+  expect player.play(keyed(:number_id(Id { text: "8" }))) is none
+  expect player.play(keyed(:number_id(Id { text: "7" }))) == 1
+}
