@@ -9,6 +9,7 @@ import ./core/fields { is_summary }
 import ./core/id_map
 import ./core/id_search { IdSearch }
 import ./core/id_swap { Rehearsal }
+import ./core/json_requests
 import ./core/miss
 import ./core/player { Player, is_answer, is_first_choice, is_refusal }
 import ./core/report
@@ -105,6 +106,20 @@ pub fn url_fields(
   leave_out: [Text] = [],
 ) -> List<Field> {
   urls.fields_of(name, url, routes, ids, leave_out)
+}
+
+// Returns a field for each innermost value of a JSON body, or just one if it isn't JSON, repeats a
+// member's name or nests over 100 deep. `ids` has the paths that hold identifiers, each with its
+// kind, and `leave_out` has those of members that aren't compared. A path is a JSON Pointer, in
+// which `*` stands for any one member or item. The first that fits wins, and a malformed one
+// panics.
+pub fn json_fields(
+  name: Str,
+  body: Str,
+  ids: [(Text, Text)] = [],
+  leave_out: [Text] = [],
+) -> List<Field> {
+  json_requests.fields_of(name, body, ids, leave_out)
 }
 
 // One run through a recording.

@@ -7,11 +7,12 @@ import json
 // they have the same text, as order 1 and user 1 do.
 pub data Id { text: Text, kind: Text = "" }
 
-// The last two are a JSON body's values that aren't strings. Different cases never match.
+// The last two only come from JSON bodies. Different cases never match.
 pub type Value =
   | exact(Text)
   | id(Id)
-  | literal(Text)  // A number, true, false, null, [] or {}.
+  // JSON for a number, true, false, null, [], {} or a string with a lone surrogate.
+  | literal(Text)
   | number_id(Id)  // The same identifier as the `id` with its text, but written as a number.
 
 pub data Field { name: Text, value: Value }

@@ -1,0 +1,79 @@
+// Takes a request's JSON body apart into fields, one for each innermost value.
+//
+// A field's name says how its value is reached, as in body.lines[0].qty. No two ways are spelled
+// alike, so the names also tell the body's shape.
+
+import ./fields { Field, Id, Value, exact, field, id, name_part }
+import ./json_paths { JsonPath, Trail }
+import ./json_strings { JsonString }
+import ./json_tree { Node }
+
+type Walk {
+  id_paths: List<JsonPath>,
+  kinds: List<Text>,  // One for each of `id_paths`.
+  left_out: List<JsonPath>,
+  trail: Trail = [],
+  found: List<Field> = [],
+}
+
+pub fn fields_of(name: Str, body: Str, ids: [(Text, Text)], leave_out: [Text]) -> List<Field> {
+  var walk = Walk {
+    id_paths: ids.map(each => json_paths.parse(each.0)),
+    kinds: ids.map(each => each.1),
+    left_out: leave_out.map(path => json_paths.parse(path)),
+  }
+
+  root = json_tree.parse(body) else return [fields.whole(name, body)]
+  walk.visit(root, name)
+  walk.found
+}
+
+fn Walk.visit(edit self, node: Node, name: Str) {
+  match node.content {
+    :string(string) => @add(name, string_value(string, @kind()))
+    :number(text) => @add(name, number_value(text, @kind()))
+    :keyword(text) => @add(name, :literal(text))
+    :array(items) => @visit_items(items, name)
+    :object(members) => @visit_members(members, name)
+  }
+}
+
+fn Walk.visit_items(edit self, items: [Node], name: Str) {
+  for at, item in items {
+    @trail.push("{at}")
+    @visit(item, "{name}[{at}]")
+    _ = @trail.pop()
+  }
+
+  if items.is_empty() { @add(name, :literal("[]")) }
+}
+
+fn Walk.visit_members(edit self, members: [(JsonString, Node)], name: Str) {
+  var is_empty = true
+  for (member, value) in members {
+    @trail.push(member.as_text())
+    if json_paths.find(@left_out, @trail) is none {
+      part = if member.as_text() is some(text) { name_part(text) } else { member.quoted() }
+      @visit(value, "{name}.{part}")
+      is_empty = false
+    }
+
+    _ = @trail.pop()
+  }
+
+  if is_empty { @add(name, :literal("\{}")) }
+}
+
+fn Walk.add(edit self, name: Str, take value: Value) { @found.push(field(name, value)) }
+
+// Returns the kind of identifier that belongs at the end of the trail, if any does.
+fn Walk.kind(self) -> Text? { @kinds[try json_paths.find(@id_paths, @trail)] }
+
+fn string_value(string: JsonString, kind: Text?) -> Value {
+  text = string.as_text() else return :literal(string.quoted())
+  if kind is some(named) { id(text, named) } else { exact(text) }
+}
+
+fn number_value(text: Str, kind: Text?) -> Value {
+  if kind is some(named) { :number_id(Id { text, kind: named }) } else { :literal(text) }
+}
