@@ -8,6 +8,7 @@
 import ./fields { Id }
 import ./id_map { IdMap }
 import ./id_search { IdSearch }
+import ./json_replies { JsonReply }
 import ./swap_call { SwapCall, spell }
 
 // It's unique because the calls on a copy would go unnoted.
@@ -93,6 +94,24 @@ pub fn IdSwap.fresh_within(edit self, text: Str, kind: Str = "", also: [Text] = 
   output
 }
 
+// Returns a JSON body with `fresh` applied to the strings and numbers at the paths in `ids`, each
+// of which has a kind, and `fresh_within` to the other strings at the paths in `search`, each of
+// which has its kinds. Every other byte stays, and so does a value that doesn't change. A number
+// becomes a string if its fresh identifier isn't a JSON number.
+//
+// Paths are as in `json_fields`. A body that it would compare whole is returned as it is.
+pub fn IdSwap.fresh_json(
+  edit self,
+  body: Str,
+  ids: [(Text, Text)] = [],
+  search: [(Text, List<Text>)] = [],
+) -> Text {
+  reply = JsonReply { body, ids, search }
+  output = reply.replace_all(@search, id => @partner_of(id))
+  @note(:fresh_json(reply))
+  output
+}
+
 fn IdSwap.partner_of(self, id: Id) -> Text { (@ids.fresh_for.get(id) else id).text }
 
 fn IdSwap.note(edit self, take call: SwapCall) {
@@ -132,7 +151,11 @@ fn held_ids(calls: [SwapCall], search: IdSearch) -> List<Id> {
         == any at, each in calls { (each is :fresh(_) or at < done) and holds(each, id, search) }
     }
 
-    if call is :fresh_within(text, kinds) { held.extend(search.ids_in(text, kinds)) }
+    match call {
+      :fresh(_) => {}
+      :fresh_within(text, kinds) => held.extend(search.ids_in(text, kinds))
+      :fresh_json(reply) => held.extend(reply.ids_in(search))
+    }
   }
 
   held.into_list()
@@ -149,5 +172,6 @@ spec fn holds(call: SwapCall, id: Id, search: IdSearch) -> Bool {
   match call {
     :fresh(asked) => asked == id and not id.text.is_empty()
     :fresh_within(text, kinds) => search.ids_in(text, kinds).has(id)
+    :fresh_json(reply) => reply.ids_in(search).has(id)
   }
 }

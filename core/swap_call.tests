@@ -6,3 +6,8 @@ expect spell(:fresh_within("/1", ["", "user"])) == `fresh_within("/1", also: ["u
 
 expect spell(:fresh_within("/1", ["order", "user", "shop"]))
   == `fresh_within("/1", "order", also: ["user", "shop"])`
+
+expect spell(:fresh_json(JsonReply { body: "[1]", ids: [], search: [] })) == `fresh_json("[1]")`
+
+expect spell(:fresh_json(JsonReply { body: "1", ids: [("", "a")], search: [("/b", ["c", "d"])] }))
+  == `fresh_json("1", ids: [("", "a")], search: [("/b", ["c", "d"])])`

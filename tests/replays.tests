@@ -49,7 +49,7 @@ pub fn matches(recorded: List<Field>, actual: List<Field>) -> Bool {
 }
 
 // Returns the message that the call panics with, as it's written in the package.
-pub fn panic_of(call: fn() -> List<Field>) -> Text {
+pub fn panic_of<Result: Owned + Copy>(call: fn() -> Result) -> Text {
   sim.allow_panics(1)
   _ = tasks.isolated(() => call()) catch tasks.StopReport(_) {
     return "{runtime.last_stop()?.message else ""}"
