@@ -67,3 +67,5 @@
 - Half of a surrogate pair, such as a lone `\ud83d`, only matches the same half, and a reply keeps
   it. A string that has one can be searched, but is never an identifier itself.
 - A malformed path or route panics even if the text is bad input, or an earlier one fits.
+- If the name of an array or an object is over 500 bytes, counting the way to it, the fields inside
+  it have just its end and its SHA-256 digest. Otherwise a megabyte could need many gigabytes.

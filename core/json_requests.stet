@@ -3,12 +3,19 @@
 // A field's name says how its value is reached, as in body.lines[0].qty. No two ways are spelled
 // alike, so the names also tell the body's shape.
 
+import codec
+import sha256
 import ./fields { Field, Id, Value, exact, field, id, name_part }
 import ./json_paths { JsonPath, Trail }
 import ./json_strings { JsonString }
 import ./json_tree { Node }
 
+// The fields inside an array or an object all repeat its name, so one with a long name and many
+// values could fill the memory. A name of more bytes than this is shortened.
+const longest_shared_name = 500
+
 type Walk {
+  body_name: Text,
   id_paths: List<JsonPath>,
   kinds: List<Text>,  // One for each of `id_paths`.
   left_out: List<JsonPath>,
@@ -18,6 +25,7 @@ type Walk {
 
 pub fn fields_of(name: Str, body: Str, ids: [(Text, Text)], leave_out: [Text]) -> List<Field> {
   var walk = Walk {
+    body_name: name,
     id_paths: ids.map(each => json_paths.parse(each.0)),
     kinds: ids.map(each => each.1),
     left_out: leave_out.map(path => json_paths.parse(path)),
@@ -39,9 +47,10 @@ fn Walk.visit(edit self, node: Node, name: Str) {
 }
 
 fn Walk.visit_items(edit self, items: [Node], name: Str) {
+  shared = @shortened(name)
   for at, item in items {
     @trail.push("{at}")
-    @visit(item, "{name}[{at}]")
+    @visit(item, "{shared}[{at}]")
     _ = @trail.pop()
   }
 
@@ -49,12 +58,13 @@ fn Walk.visit_items(edit self, items: [Node], name: Str) {
 }
 
 fn Walk.visit_members(edit self, members: [(JsonString, Node)], name: Str) {
+  shared = @shortened(name)
   var is_empty = true
   for (member, value) in members {
     @trail.push(member.as_text())
     if json_paths.find(@left_out, @trail) is none {
       part = if member.as_text() is some(text) { name_part(text) } else { member.quoted() }
-      @visit(value, "{name}.{part}")
+      @visit(value, "{shared}.{part}")
       is_empty = false
     }
 
@@ -62,6 +72,13 @@ fn Walk.visit_members(edit self, members: [(JsonString, Node)], name: Str) {
   }
 
   if is_empty { @add(name, :literal("\{}")) }
+}
+
+// A long name keeps its end, and a digest tells it from others that end alike.
+fn Walk.shortened(self, name: Str) -> Text {
+  if name.size <= longest_shared_name { return name }
+
+  "{@body_name}…{codec.hex(sha256.sha256(name))}…{name.last_bytes(longest_shared_name / 2)}"
 }
 
 fn Walk.add(edit self, name: Str, take value: Value) { @found.push(field(name, value)) }

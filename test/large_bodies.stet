@@ -15,6 +15,7 @@ table Shape | count: Int {
   dense     | 1
   wide      | 1
   deep      | 1
+  long_name | 1
   long_text | 1
   long_url  | 1
 }
@@ -52,6 +53,7 @@ fn request_for(shape: Shape, order: Int) -> Request {
     :dense => "[{joined(500_000, _ => "0")}]"
     :wide => "\{{joined(100_000, at => "\"{at}\":0")}}"
     :deep => "{"[".repeat(99)}{joined(500_000, _ => "0")}{"]".repeat(99)}"
+    :long_name => "\{\"{"a".repeat(500_000)}\":[{joined(250_000, _ => "0")}]}"
     :long_text => "\{\"note\":\"{"\\n\\ud83d/{order}".repeat(60_000)}\"}"
     :long_url => "null"
   }

@@ -157,3 +157,16 @@ test "a malformed path panics, and says what's wrong" {
   expect panic_of(() => json_fields("body", body, ids: [(path, "order")])).contains(reason)
   expect panic_of(() => json_fields("body", body, leave_out: [path])).contains(reason)
 }
+
+fn under_long_name(first: Str, value: Str) -> List<Field> {
+  plain("\{\"{first}{"é".repeat(5_000)}\":\{\"qty\":[{value}]}}")
+}
+
+test "a long name is shortened in the fields under it, and still compared in full" {
+  expect matches(under_long_name("a", "1"), under_long_name("a", " 1"))
+  expect not matches(under_long_name("a", "1"), under_long_name("b", "1"))
+  expect differences(under_long_name("a", "1"), under_long_name("a", "2")) is [line]
+    and line.starts_with("body…")
+    and line.ends_with(`éé".qty[0]: recorded 1, got 2`)
+    and line.size < 500
+}
