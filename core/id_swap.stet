@@ -106,6 +106,13 @@ pub fn IdSwap.fresh_json(
   ids: [(Text, Text)] = [],
   search: [(Text, List<Text>)] = [],
 ) -> Text {
+  claim identical(self, IdSwap { ..old self, calls: @calls })
+  claim @calls.size == (old @calls).size + 1 and @calls[..@calls.size - 1] == old @calls
+  claim @calls.last() is some(:fresh_json(noted))
+    and noted.body == body
+    and noted.ids == ids
+    and noted.search == search
+
   reply = JsonReply { body, ids, search }
   output = reply.replace_all(@search, id => @partner_of(id))
   @note(:fresh_json(reply))

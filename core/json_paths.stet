@@ -21,8 +21,19 @@ pub fn parse(path: Str) -> JsonPath {
 
 // Returns the position of the first path that fits.
 pub fn find(paths: [JsonPath], trail: Trail) -> Size? {
+  claim if result is some(at) { at < paths.size and fits(paths[at], trail) }
+  claim every at, path in paths {
+    if fits(path, trail) { result is some(first) and first <= at }
+  }
+
   paths.find_where(
     path => path.steps.size == trail.size
       and every at, step in path.steps { step == "*" or trail[at] == step }
   )
+}
+
+spec fn fits(path: JsonPath, trail: Trail) -> Bool {
+  path.steps.size == trail.size and every at in 0..trail.size {
+    if path.steps[at] != "*" { trail[at] is some(name) and name == path.steps[at] }
+  }
 }

@@ -12,6 +12,8 @@ const quote_or_backslash = ascii_set("\"\\")
 
 // Reads a string whose opening quote has been eaten, or returns none if it's malformed.
 pub fn read(edit input: Scanner) -> JsonString? {
+  claim input.remaining() <= old input.remaining()
+
   var string = JsonString { first: try read_run(edit input) }
   while not input.eat("\"") {
     half = try eat_code_unit(edit input)
@@ -23,6 +25,8 @@ pub fn read(edit input: Scanner) -> JsonString? {
 
 // Decodes the text up to the closing quote or a lone half.
 fn read_run(edit input: Scanner) -> Text? {
+  claim input.remaining() <= old input.remaining()
+
   start = input.offset()
   loop {
     _ = input.eat_until_one_of(quote_or_backslash)
@@ -54,6 +58,9 @@ fn eat_escape(edit input: Scanner) -> Bool {
 
 // Eats an escape such as \u00e9, and returns its number.
 fn eat_code_unit(edit input: Scanner) -> Int? {
+  claim input.remaining() <= old input.remaining()
+  claim if result is not none { input.remaining() < old input.remaining() }
+
   if not input.eat("\\u") { return none }
 
   var unit = 0

@@ -40,6 +40,15 @@ pub fn Player.play(edit self, request: Summary) -> Size? {
   claim if result is some(position) { is_first_choice(old self, request, position) }
   claim if result is none { is_refusal(old self, self, request) }
 
+  // A key that's known can only be answered by its own conversation.
+  prove every step in @script.steps {
+    if can_answer(step, request, @ids) and @ids.recorded_value(request.conversation) is some(key) {
+      step.request.conversation == key
+    }
+  } by {
+    if can_answer(step, request, @ids) { known_values_agree(step, request, @ids) }
+  }
+
   found = try match @ids.recorded_value(request.conversation) {
     some(key) => @find_in(key, request)
     none => @find_opening(request)
