@@ -3,7 +3,7 @@
 
 import cassette { IdSwap, Value, id }
 import json
-import ./json_samples { Kind, Leaf, Pointer, Tree, fits, spelled }
+import ./json_samples { Kind, Leaf, Pointer, Tree, fits, short_pointers, spelled }
 import ./replays { can_be_fresh_after, replay_of }
 
 type Kinds = List<Kind> where it.size <= 2
@@ -96,6 +96,19 @@ test "a reply is JSON, and changes just as the model says" (
       reply = replay.answer(run.request())
       expect json.parse(reply) succeeds
       expect reply == run.model(tree, rules, is_loose)
+    }
+  }
+}
+
+test "any short path is swapped or searched as the model says" (drawn: Tree) {
+  tree = drawn.pruned(2)
+  run = Run { orders: :traded, users: :unchanged }
+  for pointer in short_pointers() {
+    as_id = Rules { ids: [(pointer, :order)], search: [] }
+    for rules in [as_id, Rules { ids: [], search: [(pointer, [:order])] }] {
+      entries = [(recording_run.request(), tree.json(true))]
+      var replay = replay_of(entries, swap_ids(_, _, rules))
+      expect replay.answer(run.request()) == run.model(tree, rules, true)
     }
   }
 }

@@ -2,7 +2,7 @@
 // side by side, and has no fields.
 
 import cassette { Field, json_fields }
-import ./json_samples { Kind, Leaf, Pointer, Tree, Word, fits, spelled }
+import ./json_samples { Kind, Leaf, Pointer, Tree, Word, fits, short_pointers, spelled }
 import ./replays { matches }
 
 data Rules { ids: List<(Pointer, Kind)>, leave_out: Pointers }
@@ -100,11 +100,21 @@ fn neighbors(tree: Tree) -> List<Tree> {
   found
 }
 
-test "two bodies match just when the model says so" (drawn: Tree, rules: Rules) {
-  recorded = drawn.pruned()
+fn expect_agreement(recorded: Tree, rules: Rules) {
   recorded_fields = fields_of(recorded.json(false), rules)
   for actual in neighbors(recorded) + [recorded] {
     expect matches(recorded_fields, fields_of(actual.json(true), rules))
       == model_matches(recorded, actual, rules)
+  }
+}
+
+test "two bodies match just when the model says so" (drawn: Tree, rules: Rules) {
+  expect_agreement(drawn.pruned(), rules)
+}
+
+test "any short path holds an identifier, or is left out, as the model says" (drawn: Tree) {
+  for pointer in short_pointers() {
+    expect_agreement(drawn.pruned(2), Rules { ids: [(pointer, :order)], leave_out: [] })
+    expect_agreement(drawn.pruned(2), Rules { ids: [], leave_out: [pointer] })
   }
 }

@@ -18,6 +18,18 @@ pub type Kind = order | user
 pub type Step = star | word(Word)
 pub type Pointer = List<Step> where it.size <= 3
 
+// Drawn paths seldom reach into a drawn tree, so tests also try each of one or two steps.
+pub fn short_pointers() -> List<Pointer> {
+  steps = Word.all.map(word => Step.word(word)) + [Step.star]
+  var pointers = List<Pointer>()
+  for first in steps {
+    pointers.push([first])
+    for second in steps { pointers.push([first, second]) }
+  }
+
+  pointers
+}
+
 pub fn spelled(pointer: Pointer) -> Text {
   pointer.map(step => if step is :word(word) { "/{word.in_path}" } else { "/*" }).join("")
 }
