@@ -53,6 +53,9 @@ If that request had asked for jam, `answer` would have failed with a `Miss`. Cat
       closest is entries[0] (conversation key: "ann", item: "tea", order: id "k-41")
       item: recorded "tea", got "jam"
 
+A miss or a report shows each request's key and first ten fields, and counts the rest. It prints
+every difference.
+
 demo/main.stet puts a recorder and a replay behind a port, so that the code under test is the same
 for both. To try it, run `stet build demo/main.stet -o tmp/demo && tmp/demo`.
 
@@ -63,8 +66,11 @@ for both. To try it, run `stet build demo/main.stet -o tmp/demo && tmp/demo`.
 | `field(name, value)` | Names a part of a request. A name may repeat, as for headers or a path's segments. |
 | `exact(text)` | A value that has to be the same on every run. |
 | `id(text)` | A value that may be new on each run. It can be a conversation key too, as a session's id is. |
+| `url_fields(name, url)` | A field for each of a URL's segments and parameters. See below. |
+| `json_fields(name, body)` | A field for each innermost value of a JSON body. See below. |
 | `ids.fresh(text)` | What a recorded identifier is in this replay. |
 | `ids.fresh_within(text)` | Swaps the identifiers inside a longer text, such as a URL or a body. It would also swap other text that looks like one, so use `fresh` for short ones such as "1". |
+| `ids.fresh_json(body)` | Swaps the identifiers at the paths that you name in a JSON body. See below. |
 | `replay.answer(request)` | Returns the reply, or fails with a `Miss`. Its `closest` has the `differences`, and the entry's `position` in `replay.recording.entries`. |
 | `replay.report()` | Lists the `unused` entries and the `misses` so far. |
 | `replay.finish()` | Fails with that report, unless both lists are empty. |
@@ -100,7 +106,80 @@ every entry, which at that size takes about 0.2 s, or 8 s if the request holds a
 conversation key is compared with the sessions that open with the same exact fields, earliest first,
 so it's slow if thousands of those can't take it because of their identifiers.
 
+## URLs and JSON bodies
+```stet
+import local/cassette { Field, IdSwap, exact, field, json_fields, url_fields }
+
+data Request { method: Text, url: Text, body: Text }
+
+fn request_fields(request: Request) -> List<Field> {
+  url = url_fields(
+    "url",
+    request.url,
+    routes: ["/users/me/orders", `/users/{user}/orders`],
+    ids: [("after", "order")],
+    leave_out: ["ts"],
+  )
+
+  body = json_fields("body", request.body, ids: [("/id", "order")], leave_out: ["/lines/*/at"])
+  url + body + [field("method", exact(request.method))]
+}
+
+fn swap_ids(edit reply: Text, edit ids: IdSwap) {
+  reply = ids.fresh_json(reply, ids: [("/id", "order")], search: [("/self", ["order", "user"])])
+}
+```
+
+|  | Recorded | Replayed |
+|-|-|-|
+| URL | `/users/u1/orders?ts=5` | `/users/u2/orders` |
+| Body | `{"id":1,"lines":[{"qty":1,"at":"09:00"}]}` | `{"lines":[{"qty":1}],"id":7}` |
+| Reply | `{"id":1,"price":1.50,"self":"/users/u1/orders/1"}` | `{"id":7,"price":1.50,"self":"/users/u2/orders/7"}` |
+
+With another quantity, the miss would say `body.lines[0].qty: recorded 1, got 2`. A URL's fields
+have names such as `url/2` and `url?after`. Give each URL and body of a request its own name, or
+their fields will be mixed.
+
+A *path* is a JSON Pointer, in which `*` stands for any one member or item. If several fit a value,
+the first listed wins. A malformed path or route panics, and says what's wrong.
+
+**`url_fields`** takes `routes`, the parameters that hold `ids`, each with its kind, and those to
+`leave_out`.
+- In a route, braces hold a kind, and stand for one whole segment that's an identifier. `{}` is one
+  with no kind. Write a route in backticks, so that Stet leaves its braces alone.
+- The first route that fits everything before the query wins, so if your URLs have a scheme and a
+  host, your routes need them too. Other segments are compared exactly, as all are if none fits.
+- Leaving a parameter out wins. The order of parameters only matters among those with the same name.
+- Segments are percent-decoded after splitting. The query is read as a web form is, so `+` is a
+  space there.
+
+**`json_fields`** takes the paths that hold `ids`, each with its kind, and those to `leave_out`.
+- Spacing, string escapes and member order don't matter. Item order and types do. Numbers are
+  compared as written, so `1` isn't `1.0`.
+- A string or number at an identifier's path is the same identifier as that text anywhere else,
+  though a number never matches a string. Anything else there is compared as usual.
+- A left-out member is ignored with all it holds, identifiers included, whether or not it's there.
+  An array's items are never left out.
+- Besides `:exact` and `:id`, a field's `Value` can be a `:literal`, such as `1.50` or `[]`, or a
+  `:number_id`.
+
+**`ids.fresh_json`** takes the paths that hold `ids`, each with its kind, and those of strings to
+`search` as `fresh_within` does, each with its kinds. An identifier's path wins over a search.
+- Just those values are swapped, with strings decoded first and escaped afterwards. Every other byte
+  stays as recorded, and so does a value that doesn't change.
+- A number stays a number if its fresh identifier is a JSON number, and otherwise becomes a string.
+- The reply holds just the identifiers found this way. As with the other calls, `swap_ids` has to
+  pass the same bodies and paths every time.
+
+Replaying 10,000 bodies of 50 values, or one of a megabyte, takes a second or two. A miss for a body
+of that size takes 10 ms or more for each entry of the recording.
+
 ## Limits
+- A URL that doesn't decode, because of an escape that's malformed or isn't UTF-8, is compared whole
+  and exactly, as one field named like `url (whole)`.
+- So is a body that isn't JSON, repeats a member's name or nests over 100 deep. In a reply,
+  `fresh_json` leaves such a body as recorded, and finds no identifiers in it.
+- A path can't single out a member named `*`.
 - An identifier that a reply sends first can't be fresh later. It goes out as recorded, so a request
   that then brings a new one in its place is refused, even in another conversation.
 - Sessions that open alike have to open in their recorded order, since the first reply goes out
@@ -119,7 +198,7 @@ These are proved of the calls that you make, from `Replay.new` through `answer` 
 - No entry answers twice unless it's repeatable.
 - An entry answers only after all the earlier ones of its conversation, and never after a later one.
 - An entry only answers a request that has its fields and key, apart from fresh identifiers of the
-  same kinds.
+  same kinds. An identifier that's a JSON number only matches another number.
 - If several entries could answer, an unused one goes before a repeat, and then the earliest.
 - A recorded identifier is paired with one fresh one for the whole replay, and no two share one.
 - An answer pairs no identifiers but those of its request, and those that were found in its recorded
@@ -140,9 +219,12 @@ These are proved of the calls that you make, from `Replay.new` through `answer` 
   single identifier is found to hold just that one, and comes out as its partner. It's also proved
   that a reply counts as holding just what each of its calls finds alone. The search inside a text,
   and putting the fresh identifiers in other replies, are only tested.
+- They start from a request's fields, so taking a URL or a body apart is only tested. Of that, it's
+  just proved that reading JSON always ends, and that given the way to a value, the first path that
+  fits it is chosen.
 - `Replay` is generic, so its claims are proved for the types and functions of the demo and of
-  test/large.stet, and for Int. The part that compares requests and chooses an entry never sees your
-  types, and is proved for all requests.
+  the programs in test/, and for Int. The part that compares requests and chooses an entry never
+  sees your types, and is proved for all requests.
 - They're about calls that return, and don't rule out a panic.
 
 ## What's checked as it runs
@@ -156,6 +238,10 @@ These are proved of the calls that you make, from `Replay.new` through `answer` 
   two kinds of identifier, are compared with a slow model on generated recordings.
 - What `fresh_within` finds and returns, for several kinds and for encoded identifiers. It's
   compared with slow readings of generated texts.
+- When two URLs or two JSON bodies match, which is compared with slow models on generated ones.
+- That `fresh_json` returns JSON, changes it only at your paths, and finds just the identifiers
+  there. It's compared byte for byte with a slow model on generated bodies. What counts as JSON is
+  compared with Stet's `json` module.
 - That `answer` panics just when the calls differ, which is compared with a slow model on generated
   `swap_ids` functions, and what the panic shows.
 - The order of a miss's differences and of the unused entries, and the wording of misses and
