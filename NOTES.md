@@ -1,10 +1,10 @@
 # Notes
 
 ## Open questions about the spec
-- **Is a URL's `#fragment` part of its last segment or parameter?** The ticket doesn't mention
-  fragments. Taken as no: it's a field of its own, which is decoded and compared exactly.
-- **Is a body that starts with a byte-order mark JSON?** Taken as no, since JSON's grammar has none.
-  So it's compared whole, and in a reply it goes out as recorded.
+- **What if `pair` contradicts a pair that the replay already has?** The ticket allows the call at
+  any point, and doesn't list this among its failures. But rule 4 can't hold if it succeeds, so it
+  fails, and names the pair that's in the way. That includes an identifier that a reply has already
+  sent as recorded. Repeating a pair is fine.
 
 ## Rules that always hold
 1. No recorded reply is given twice, unless I marked it repeatable.
@@ -21,16 +21,23 @@
 8. Two URLs or JSON bodies match just when they're the same by README.md's rules, apart from fresh
    identifiers and what I left out.
 9. A JSON reply is still JSON, and changes only at the paths that I named.
+10. Once I've paired an identifier, replies carry the fresh one and requests have to use it, just as
+    if a request had brought it. If it's a conversation key, the fresh one gets that conversation.
+11. `pair` uses no entry and adds nothing to the report, and if it fails it changes nothing.
 
 ## Other rules
 - A request can't skip an entry of its conversation, even a repeatable one.
 - A repeatable entry can be used again until its conversation moves on to the next entry.
 - A repeat can't bring a new identifier. So a poll that has a new request id each time has to leave
   that id out of its fields.
-- An identifier that a reply holds before any request has brought it goes out as recorded, and
-  stands for itself from then on. A later request that gives it a fresh one is refused.
+- An identifier that a reply holds before a request has brought it or I've paired it goes out as
+  recorded, and stands for itself from then on. A later request or `pair` that gives it a fresh one
+  is refused.
 - A new identifier that's a conversation key opens the earliest unclaimed conversation that it
-  matches.
+  matches. Pairing a key claims its conversation.
+- `pair` gives one reason for failing: an empty text, or else an identifier that no recorded request
+  has, or else a pair that's in the way.
+- A pair that I never go on to use doesn't fail `finish`.
 - If a text is searched for two kinds that both have an identifier, such as user 7 and order 7, the
   first kind listed that changes it wins.
 - If a request matches both a repeatable entry and the next one of its conversation, it gets the
@@ -59,6 +66,10 @@
 - Braces fit an empty segment too, which is then compared exactly, as any empty identifier is.
 - In a query, `a` is the same as `a=`, and an empty query is the same as none. If a parameter is
   given two kinds, the first wins.
+- A URL's `#fragment` isn't part of its last segment or parameter. It's a field of its own, which is
+  decoded and compared exactly.
+- A body that starts with a byte-order mark isn't JSON. So it's compared whole, and in a reply it
+  goes out as recorded.
 - A URL doesn't decode if it has a bad escape or one that isn't UTF-8, even in a left-out parameter.
   Likewise a body is compared whole even if its fault is inside a left-out member.
 - In a path, `0` fits both item 0 and a member named `0`, while `00` and `-` fit no item. The empty
