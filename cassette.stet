@@ -11,6 +11,7 @@ import ./core/id_search { IdSearch }
 import ./core/id_swap { Rehearsal }
 import ./core/json_requests
 import ./core/miss
+import ./core/pair_error
 import ./core/player { Player, is_answer, is_first_choice, is_refusal }
 import ./core/report
 import ./core/script { Step }
@@ -33,6 +34,10 @@ pub type Difference = comparison.Difference
 pub type Pair = id_map.Pair
 pub type Place = fields.Place
 pub type Summary = fields.Summary
+
+// What `Replay.pair` fails with, and its reason.
+pub type PairError = pair_error.PairError
+pub type PairProblem = pair_error.PairProblem
 
 // What a replay ends with.
 pub type Report = report.Report
@@ -225,6 +230,20 @@ fn Replay.reply_at(self, position: Size) -> Reply {
 
   reply = @recording.entries[position].reply
   id_swap.perform(reply, @swap_ids, @search, @rehearsed[position], @player.ids)
+}
+
+// Says that `fresh` stands for `recorded` from now on, just as if a request had brought it. Fails
+// if either text is empty, if no recorded request has that identifier under that kind, or if either
+// of the two already has another partner. A call that fails changes nothing.
+pub fn Replay.pair(edit self, recorded: Str, fresh: Str, kind: Str = "") fails PairError {
+  pair = Pair { recorded: Id { text: recorded, kind }, fresh: Id { text: fresh, kind } }
+  if recorded.is_empty() or fresh.is_empty() { fail PairError { reason: :empty, pair } }
+  if not @search.has(pair.recorded) { fail PairError { reason: :not_recorded, pair } }
+  if @player.ids.conflict_with(pair) is some(other) {
+    fail PairError { reason: :conflict(other), pair }
+  }
+
+  @player.pair(pair.recorded, pair.fresh)
 }
 
 // Lists the entries that haven't been used so far, and the requests that were refused.

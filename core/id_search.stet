@@ -30,6 +30,11 @@ fn Words.add(edit self, text: Str) {
   }
 }
 
+// Whether this is one of the recording's identifiers. An encoded spelling of one isn't.
+pub fn IdSearch.has(self, id: Id) -> Bool {
+  @plain.get(id.kind) is some(words) and words.texts.has(id.text)
+}
+
 // Returns the text with each identifier of these kinds replaced, and encoded if it was found that
 // way. If one is of several kinds, the first kind that changes it wins.
 pub fn IdSearch.replace_all(self, text: Str, kinds: [Text], fresh_for: fn(Id) -> Text) -> Text {

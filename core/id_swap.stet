@@ -53,7 +53,7 @@ pub fn perform<Reply: Owned + Copy>(
   reply
 }
 
-// Returns what a recorded identifier is in this replay. One that no request has brought stays as it
+// Returns what a recorded identifier is in this replay. One that has no partner yet stays as it
 // was recorded, and later requests have to use it that way.
 pub fn IdSwap.fresh(edit self, recorded: Str, kind: Str = "") -> Text {
   spec asked = Id { text: recorded, kind }

@@ -59,6 +59,13 @@ pub fn Player.play(edit self, request: Summary) -> Size? {
   found.position
 }
 
+// Pairs two identifiers without using a step. If the recorded one is a key, that claims it.
+pub fn Player.pair(edit self, recorded: Id, fresh: Id) {
+  proved require @ids.allows(recorded, fresh)
+
+  @ids.add(recorded, fresh)
+}
+
 pub fn Player.compare_with(self, position: Size, request: Summary) -> Comparison {
   require position < @script.steps.size
 
