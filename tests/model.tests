@@ -15,6 +15,10 @@ data Answer { position: Int, ids: List<(Text, Kind)> }
 // Random calls seldom match, so most are made from an entry, by shifting each of its names.
 type Move = any_call(Call) | like(u8, Letter) | like_unused(u8) | like_first_unused
 
+// What a test may pair before a move. The usual shift agrees with most of the calls.
+type Pairing = nothing | usual(Name) | shifted_by(Name, Letter)
+type Outcome = paired | empty | not_recorded | conflict
+
 fn id_for(name: Name) -> Value { id(name.letter.name, name.kind.name) }
 fn spelled(name: Name) -> (Text, Kind) { (name.letter.name, name.kind) }
 
@@ -61,7 +65,11 @@ fn Model.pairs_after(self, position: Int, call: Call) -> List<(Name, Name)>? {
   }
 
   if pairs.any(pair => pair.0.kind != pair.1.kind) { return none }
-  if pairs.all(p => pairs.all(q => (p.0 == q.0) == (p.1 == q.1))) { pairs } else { none }
+  if is_one_to_one(pairs) { pairs } else { none }
+}
+
+fn is_one_to_one(pairs: [(Name, Name)]) -> Bool {
+  pairs.all(p => pairs.all(q => (p.0 == q.0) == (p.1 == q.1)))
 }
 
 fn Model.answer(edit self, call: Call) -> Answer? {
@@ -79,6 +87,23 @@ fn Model.answer(edit self, call: Call) -> Answer? {
   }
 
   none
+}
+
+fn Model.pair(edit self, recorded: Name, fresh: Name) -> Outcome {
+  if not @recorded_names().has(recorded) { return :not_recorded }
+  if not is_one_to_one(@pairs + [(recorded, fresh)]) { return :conflict }
+  @pairs.push((recorded, fresh))
+  :paired
+}
+
+fn Model.recorded_names(self) -> List<Name> {
+  var names = List<Name>()
+  for entry in @entries {
+    if entry.call.key is :session(name) { names.push(name) }
+    names.extend(entry.call.ids)
+  }
+
+  names
 }
 
 fn Model.unused(self) -> List<Int> {
@@ -113,9 +138,45 @@ fn replay_of(entries: [Recorded]) -> Replay<Call, Answer> {
   Replay.new(recording, call_fields, call_conversation, swap_ids)
 }
 
+fn outcome_of(edit replay: Replay<Call, Answer>, recorded: Name, fresh: Name) -> Outcome {
+  replay.pair(recorded.letter.name, fresh.letter.name, recorded.kind.name) catch problem {
+    return match problem.reason {
+      :empty => :empty
+      :not_recorded => :not_recorded
+      :conflict(_) => :conflict
+    }
+  }
+
+  :paired
+}
+
+fn pair_for(pairing: Pairing, usual_shift: Letter) -> (Name, Name)? {
+  match pairing {
+    :nothing => none
+    :usual(name) => (name, shifted(name, usual_shift))
+    :shifted_by(name, shift) => (name, shifted(name, shift))
+  }
+}
+
 test "a replay agrees with the model" (entries: List<Recorded>, moves: List<Move>, shift: Letter) {
+  compare_with_model(entries, moves.map(move => (Pairing.nothing, move)), shift)
+}
+
+test "a replay agrees with the model when identifiers are paired along the way" (
+  entries: List<Recorded>,
+  turns: List<(Pairing, Move)>,
+  shift: Letter,
+) {
+  compare_with_model(entries, turns, shift)
+}
+
+fn compare_with_model(entries: [Recorded], turns: [(Pairing, Move)], shift: Letter) {
   var replay = replay_of(entries), model = Model { entries }, miss_count = 0
-  for move in moves {
+  for (pairing, move) in turns {
+    if pair_for(pairing, shift) is some((recorded, fresh)) {
+      expect outcome_of(edit replay, recorded, fresh) == model.pair(recorded, fresh)
+    }
+
     call = model.call_for(move, shift) else continue
     expected = model.answer(call)
     if expected is some(answer) {

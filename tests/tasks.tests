@@ -1,6 +1,6 @@
 // Several tasks use one replay at the same time.
 
-import cassette { Field, IdSwap, Miss, Recording, Replay, Value, exact, field, id }
+import cassette { Field, IdSwap, Miss, PairError, Recording, Replay, Value, exact, field, id }
 import sim
 import tasks
 
@@ -12,12 +12,14 @@ fn swap_ids(edit reply: Text, edit ids: IdSwap) { reply = ids.fresh_within(reply
 
 port Service {
   send(call: Call) -> Text fails Miss
+  pair(recorded: Str, fresh: Str) fails PairError
 }
 
 shared type Replayed { replay: Replay<Call, Text> }
 
 Replayed is Service {
   fn send(edit self, call: Call) -> Text fails Miss { @replay.answer(call) }
+  fn pair(edit self, recorded: Str, fresh: Str) fails PairError { @replay.pair(recorded, fresh) }
 }
 
 const actions: List<Text> = ["open", "read", "close"]
@@ -51,4 +53,18 @@ test "only one of the tasks that race for an entry gets it" with Service = three
   }))
 
   expect wins.sum() == 1 and Service.replay.report().misses.size == 2
+}
+
+test "of the tasks that race to pair a session, one wins and gets it"
+    with Service = three_sessions() {
+  replies = simulate(only: [], () => tasks.map(["x", "y", "z"], session => {
+    _ = tasks.yield_now()
+    Service.pair("s0", session) catch _ { return Text("lost") }
+    _ = tasks.yield_now()
+    Service.send(Call { session, action: "open" })
+  }))
+
+  expect replies.count(reply => reply == "lost") == 2
+  expect Service.replay.report().unused.map(each => each.position) == [1, 2, 3, 4, 5, 6, 7, 8]
+  expect Service.replay.report().misses.is_empty()
 }
