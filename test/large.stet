@@ -15,6 +15,7 @@ table Shape           | is_reversed: Bool {
   alike_sessions      | false
   distinct_sessions   | true
   combined_sessions   | true
+  paired_sessions     | true
 }
 
 data TooSlow { shape: Shape }
@@ -27,12 +28,16 @@ fn call_fields(call: Call) -> List<Field> {
 fn call_conversation(call: Call) -> Value { call.key }
 fn swap_ids(edit reply: Text, edit ids: IdSwap) { reply = ids.fresh_within(reply) }
 
+fn session_for(number: Int, run: Str) -> Text { "{run}-session-{number}" }
+
 // `run` is part of each identifier, so that the recording and the replay have different ones.
 fn call_for(shape: Shape, number: Int, run: Str) -> Call {
   key = match shape {
     :one_conversation => exact("all")
     :named_conversations => exact("customer {number}")
-    :alike_sessions | :distinct_sessions | :combined_sessions => id("{run}-session-{number}")
+    :alike_sessions | :distinct_sessions | :combined_sessions | :paired_sessions => {
+      id(session_for(number, run))
+    }
   }
 
   // Combined sessions share each of their items with many others, but no two have the same list.
@@ -55,6 +60,14 @@ fn run_shape(shape: Shape) {
   }
 
   var replay = Replay.new(recording, call_fields, call_conversation, swap_ids)
+
+  // These sessions open alike and in reverse, so only their pairs tell them apart.
+  if shape is :paired_sessions {
+    for number in 0..entry_count {
+      replay.pair(session_for(number, "old"), session_for(number, "new"))
+    }
+  }
+
   for turn in 0..entry_count {
     number = if shape.is_reversed { entry_count - 1 - turn } else { turn }
     reply = replay.answer(call_for(shape, number, "new"))
