@@ -54,6 +54,7 @@ test "other values at the paths stay, and so does a bad body" {
     "not json",
     `{"order":1,"order":1}`,
     `{"order":1,}`,
+    "\u{feff}\{\"order\":1}",
     "\{\"order\":1,\"a\":{"[".repeat(100)}{"]".repeat(100)}}",
   )
 

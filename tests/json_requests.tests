@@ -143,7 +143,8 @@ test "a lone surrogate doesn't stop a body from being taken apart" {
 
 test "a bad body only matches the very same text" {
   deep = "\{\"id\":\"k1\",\"at\":{"[".repeat(100)}{"]".repeat(100)}}"
-  for body in [Text("not json"), `{"id":"k1","id":"k1"}`, deep] {
+  marked = "\u{feff}" + `{"id":"k1"}`
+  for body in [Text("not json"), `{"id":"k1","id":"k1"}`, deep, marked] {
     expect matches(request("/", body), request("/", body))
     for other in ["{body} ", "\"{body}\"", body.replace("k1", "z9").replace("not", "no")] {
       expect not matches(request("/", body), request("/", other))
