@@ -12,7 +12,7 @@ import ./core/id_swap { Rehearsal }
 import ./core/json_requests
 import ./core/miss
 import ./core/pair_error
-import ./core/player { Player, is_answer, is_first_choice, is_refusal }
+import ./core/player { Player, is_answer, is_first_choice, is_pairing, is_recorded, is_refusal }
 import ./core/report
 import ./core/script { Step }
 import ./core/swap_call { SwapCall }
@@ -140,6 +140,20 @@ pub type Replay<Request: Owned, Reply: Owned + Copy> {
 }
   claim @player.script.steps.size == @recording.entries.size
   claim @rehearsed.size == @recording.entries.size
+  claim finds_just(@search, @player.script.steps)
+
+// Whether the search has each identifier of these steps' requests, and no others.
+spec fn finds_just(search: IdSearch, steps: [Step]) -> Bool {
+  every id: Id {
+    search.has(id) == (not id.text.is_empty() and is_recorded(steps, id))
+  }
+}
+
+fn search_for(steps: [Step]) -> IdSearch {
+  claim finds_just(result, steps)
+
+  IdSearch.new(steps.flat_map(step => step.request.ids()))
+}
 
 // `fields_of` returns the parts of a request that are compared. Requests for which
 // `conversation_of` returns the same key have to arrive in their recorded order. `swap_ids` passes
@@ -178,9 +192,11 @@ pub fn Replay.new(
   })
 
   // A reply may hold an identifier from any request, even a later one.
-  search = IdSearch.new(steps.flat_map(step => step.request.ids()))
+  search = search_for(steps)
   var rehearsed = List<List<SwapCall>>()
   for at, entry in recording.entries {
+    invariant finds_just(search, steps)
+
     Rehearsal { ids, calls } = id_swap.rehearse(entry.reply, swap_ids, search)
     steps[at].reply_ids = ids
     rehearsed.push(calls)
@@ -236,6 +252,30 @@ fn Replay.reply_at(self, position: Size) -> Reply {
 // if either text is empty, if no recorded request has that identifier under that kind, or if either
 // of the two already has another partner. A call that fails changes nothing.
 pub fn Replay.pair(edit self, recorded: Str, fresh: Str, kind: Str = "") fails PairError {
+  spec recorded_id = Id { text: recorded, kind }
+  spec fresh_id = Id { text: fresh, kind }
+  spec has_empty = recorded.is_empty() or fresh.is_empty()
+  spec is_known = old is_recorded(@player.script.steps, recorded_id)
+
+  claim succeeds == (not has_empty and is_known and (old @player.ids).allows(recorded_id, fresh_id))
+
+  // No entry is used and the report stays as it was, and a failure changes nothing at all.
+  claim identical(self, Replay { ..old self, player: @player })
+  claim if succeeds { is_pairing(old @player, @player, recorded_id, fresh_id) }
+  claim if fails { identical(self, old self) }
+
+  // The reason that a failure gives is true.
+  claim if fails PairError(problem) {
+    problem.pair == Pair { recorded: recorded_id, fresh: fresh_id } and match problem.reason {
+      :empty => has_empty
+      :not_recorded => not has_empty and not is_known
+      :conflict(other) => is_known
+        and not has_empty
+        and @player.ids.has(other.recorded, other.fresh)
+        and (other.recorded == recorded_id) != (other.fresh == fresh_id)
+    }
+  }
+
   pair = Pair { recorded: Id { text: recorded, kind }, fresh: Id { text: fresh, kind } }
   if recorded.is_empty() or fresh.is_empty() { fail PairError { reason: :empty, pair } }
   if not @search.has(pair.recorded) { fail PairError { reason: :not_recorded, pair } }

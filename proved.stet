@@ -2,44 +2,56 @@
 
 import ./core/comparison { is_same_request }
 import ./core/fields { Id, Summary }
-import ./core/id_map { IdMap }
+import ./core/id_map { IdMap, Pair }
 import ./core/id_search { IdSearch }
 import ./core/id_swap { IdSwap, perform, rehearse }
 import ./core/player { Player }
 import ./core/script { Step }
 
+// What a test does at one turn.
+pub type Move = ask(Summary) | pair(Pair)
+
 // The step at `position` answered the request at `turn`.
 pub data Answered { turn: Size, position: Size }
 
-// Plays any requests against any recording, and returns those that were answered, in order.
-pub fn play_all(steps: List<Step>, requests: [Summary]) -> (List<Answered>, Player) {
-  claim is_faithful(result.0, steps, requests, result.1)
+// Plays any requests and pairs against any recording. Returns the requests that were answered, in
+// order, and the pairs that were accepted.
+pub fn play_all(steps: List<Step>, moves: [Move]) -> (List<Answered>, List<Pair>, Player) {
+  claim is_faithful(result.0, steps, moves, result.2)
+
+  // The pairing that explains every answer, earlier or later, has each pair that was accepted.
+  claim every pair in result.1 { result.2.ids.has(pair.recorded, pair.fresh) }
 
   // No reply is given twice unless it's repeatable, and no conversation goes backward.
   claim is_orderly(result.0, steps)
 
-  var player = Player.new(copy steps), history = List<Answered>()
-  for turn, request in requests {
-    invariant is_faithful(history, steps, requests, player)
+  var player = Player.new(copy steps), history = List<Answered>(), accepted = List<Pair>()
+  for turn, move in moves {
+    invariant is_faithful(history, steps, moves, player)
+    invariant every pair in accepted { player.ids.has(pair.recorded, pair.fresh) }
 
-    if player.play(request) is some(position) { history.push(Answered { turn, position }) }
+    match move {
+      :ask(request) => {
+        if player.play(request) is some(position) { history.push(Answered { turn, position }) }
+      }
+      :pair(pair) => if player.ids.conflict_with(pair) is none {
+        player.pair(pair.recorded, pair.fresh)
+        accepted.push(pair)
+      }
+    }
   }
 
-  (history, player)
+  (history, accepted, player)
 }
 
 // One pairing of identifiers explains every answer, and just the steps that answered count as used.
-spec fn is_faithful(
-  history: [Answered],
-  steps: [Step],
-  requests: [Summary],
-  player: Player,
-) -> Bool {
+spec fn is_faithful(history: [Answered], steps: [Step], moves: [Move], player: Player) -> Bool {
   player.script.steps.size == steps.size
     and (every each in history {
-      each.turn < requests.size
+      each.turn < moves.size
         and each.position < steps.size
-        and is_same_request(steps[each.position].request, requests[each.turn], player.ids)
+        and moves[each.turn] is :ask(request)
+        and is_same_request(steps[each.position].request, request, player.ids)
     })
     and every at in 0..steps.size {
       player.script.is_used(at) == history.any(each => each.position == at)

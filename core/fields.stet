@@ -89,6 +89,10 @@ pub fn summarize(take conversation: Value, fields: [Field]) -> Summary {
 }
 
 pub fn Summary.ids(self) -> List<Id> {
+  claim every wanted: Id {
+    result.has(wanted) == any _, value in @values { value.as_id() == wanted }
+  }
+
   @values.filter_map((_, value) => if value.as_id() is some(found) { copy found } else { none })
 }
 

@@ -11,6 +11,8 @@ pub type IdSearch { plain: Map<Text, Words>, encoded: Map<Text, Words> }
 type Words { texts: Set<Text> = Set(), sizes_descending: List<Size> = [] }
 
 pub fn IdSearch.new(ids: [Id]) -> IdSearch {
+  claim every id: Id { result.has(id) == (not id.text.is_empty() and ids.has(id)) }
+
   var plain = Map<Text, Words>(), encoded = Map<Text, Words>()
   for id in ids {
     if id.text.is_empty() { continue }  // It would be found everywhere.

@@ -63,6 +63,8 @@ pub fn Player.play(edit self, request: Summary) -> Size? {
 pub fn Player.pair(edit self, recorded: Id, fresh: Id) {
   proved require @ids.allows(recorded, fresh)
 
+  claim is_pairing(old self, self, recorded, fresh)
+
   @ids.add(recorded, fresh)
 }
 
@@ -212,6 +214,19 @@ pub spec fn is_refusal(before: Player, after: Player, request: Summary) -> Bool 
     and every at in 0..before.script.steps.size {
       not (before.script.is_ready(at) and can_answer(before.script.steps[at], request, before.ids))
     }
+}
+
+// Whether the two identifiers are partners in `after`, and it differs from `before` by just that.
+pub spec fn is_pairing(before: Player, after: Player, recorded: Id, fresh: Id) -> Bool {
+  identical(after.script, before.script)
+    and after.ids.has(recorded, fresh)
+    and after.ids.has_all(before.ids)
+    and every id, partner in after.ids.fresh_for { id == recorded or before.ids.has(id, partner) }
+}
+
+// Whether some step's request has this identifier, as its key or in a field.
+pub spec fn is_recorded(steps: [Step], id: Id) -> Bool {
+  any step in steps { holds(step.request, id) }
 }
 
 // Whether the earlier pairs are kept, and only this request's and reply's identifiers are added.
