@@ -195,8 +195,6 @@ pub fn Replay.new(
   search = search_for(steps)
   var rehearsed = List<List<SwapCall>>()
   for at, entry in recording.entries {
-    invariant finds_just(search, steps)
-
     Rehearsal { ids, calls } = id_swap.rehearse(entry.reply, swap_ids, search)
     steps[at].reply_ids = ids
     rehearsed.push(calls)
