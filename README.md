@@ -72,11 +72,13 @@ for both. To try it, run `stet build demo/main.stet -o tmp/demo && tmp/demo`.
 | `ids.fresh_within(text)` | Swaps the identifiers inside a longer text, such as a URL or a body. It would also swap other text that looks like one, so use `fresh` for short ones such as "1". |
 | `ids.fresh_json(body)` | Swaps the identifiers at the paths that you name in a JSON body. See below. |
 | `replay.answer(request)` | Returns the reply, or fails with a `Miss`. Its `closest` has the `differences`, and the entry's `position` in `replay.recording.entries`. |
+| `replay.pair(recorded, fresh)` | Says what a recorded identifier will be, before a request brings it. See below. |
 | `replay.report()` | Lists the `unused` entries and the `misses` so far. |
 | `replay.finish()` | Fails with that report, unless both lists are empty. |
 
 If orders and users are numbered separately, give each a kind, as in `id(text, "order")`, and pass
-the same kind to `fresh` and `fresh_within`. If one text holds both, list all its kinds in one call:
+the same kind to `fresh`, `fresh_within` and `pair`. If one text holds both, list all its kinds in
+one call:
 
 ```stet
 reply.url = ids.fresh_within(reply.url, "order", also: ["user"])
@@ -104,7 +106,33 @@ share a replay through a `shared type`, as in tests/tasks.tests.
 Loading and replaying 100,000 small entries takes a second or two. A miss compares the request with
 every entry, which at that size takes about 0.2 s, or 8 s if the request holds a megabyte. A new
 conversation key is compared with the sessions that open with the same exact fields, earliest first,
-so it's slow if thousands of those can't take it because of their identifiers.
+so it's slow if thousands of those can't take it because of their identifiers. That counts sessions
+that are already open, if an earlier one isn't yet. A paired key needs no such search.
+
+## Saying what an identifier will be
+A replay learns a fresh identifier when a request brings it. If your test knows it sooner, call
+`pair` with the recorded identifier, the fresh one and any kind:
+
+```stet
+replay.pair("k1", "z9", "order")  // A listing recorded as /orders/k1 now says /orders/z9.
+replay.pair("s1", "A")  // Session A gets the conversation of s1, whichever opens first.
+```
+
+From then on, replies carry the fresh identifier and requests have to use it, just as if a request
+had brought it. Pass the texts as they are, with no percent-encoding or JSON escapes. You can call
+it at any point, and repeat a pair. It uses no entry and adds nothing to the report.
+
+It can fail with a `PairError`, and then changes nothing, so you can catch that and go on.
+
+| Its `reason` | When |
+|-|-|
+| `:empty` | Either text is empty. |
+| `:not_recorded` | No recorded request has that identifier under that kind, as its key or in a field. One that's only in a reply, or that you left out of the fields, doesn't count. |
+| `:conflict(pair)` | Either identifier already has another partner, as `pair` shows. One that a reply has sent as recorded is its own partner. |
+
+Printed, it reads:
+
+    can't pair recorded order id "k2" with order id "z9": no recorded request has order id "k2"
 
 ## URLs and JSON bodies
 ```stet
@@ -179,11 +207,14 @@ of that size takes 10 ms or more for each entry of the recording.
   and exactly, as one field named like `url (whole)`.
 - So is a body that isn't JSON, repeats a member's name or nests over 100 deep. In a reply,
   `fresh_json` leaves such a body as recorded, and finds no identifiers in it.
+- A body that starts with a byte-order mark isn't JSON, so it's treated that way too.
 - A path can't single out a member named `*`.
 - An identifier that a reply sends first can't be fresh later. It goes out as recorded, so a request
-  that then brings a new one in its place is refused, even in another conversation.
+  that then brings a new one in its place is refused, even in another conversation. To avoid that,
+  [`pair`](#saying-what-an-identifier-will-be) it before that reply.
 - Sessions that open alike have to open in their recorded order, since the first reply goes out
-  before anything tells them apart. To avoid that, have them differ in a field of the first request.
+  before anything tells them apart. To avoid that, have them differ in a field of the first request,
+  or [`pair`](#saying-what-an-identifier-will-be) their keys before they open.
 - One text can't tell user 7 from order 7. The first kind listed that changes it wins, so take such
   a text apart, and pass each part under its own kind.
 - If a recorded identifier needs no encoding, its fresh one goes in as it is, even in a URL where it
@@ -192,7 +223,7 @@ of that size takes 10 ms or more for each entry of the recording.
   identifier after a double escape, as in `%252Fk-41`. Those go out as recorded.
 
 ## What's proved
-These are proved of the calls that you make, from `Replay.new` through `answer` to `finish`.
+These are proved of the calls that you make, from `Replay.new` through `pair` and `answer` to `finish`.
 - A request, recorded or new, is compared by just the key and the fields that your functions return
   for it. `id` keeps its text and its kind, unless the text is empty.
 - No entry answers twice unless it's repeatable.
@@ -203,6 +234,9 @@ These are proved of the calls that you make, from `Replay.new` through `answer` 
 - A recorded identifier is paired with one fresh one for the whole replay, and no two share one.
 - An answer pairs no identifiers but those of its request, and those that were found in its recorded
   reply. A new one that only the reply holds is paired with itself.
+- `pair` succeeds just when neither text is empty, a recorded request has that identifier under that
+  kind, and neither identifier has another partner. It then pairs those two and no others, uses no
+  entry and adds nothing to the report. If it fails, it changes nothing, and its `reason` is true.
 - A request is refused only if no entry could answer it under those rules, or answering would send
   out a recorded identifier that's already another's fresh one. A refusal uses no entry, pairs no
   identifiers, and is added to the report.
@@ -235,7 +269,8 @@ These are proved of the calls that you make, from `Replay.new` through `answer` 
 
 ## What's only tested
 - Fetching the chosen entry's reply, and putting the fresh identifiers in it. Whole replays, with
-  two kinds of identifier, are compared with a slow model on generated recordings.
+  two kinds of identifier and calls of `pair`, are compared with a slow model on generated
+  recordings.
 - What `fresh_within` finds and returns, for several kinds and for encoded identifiers. It's
   compared with slow readings of generated texts.
 - When two URLs or two JSON bodies match, which is compared with slow models on generated ones.
@@ -244,6 +279,6 @@ These are proved of the calls that you make, from `Replay.new` through `answer` 
   compared with Stet's `json` module.
 - That `answer` panics just when the calls differ, which is compared with a slow model on generated
   `swap_ids` functions, and what the panic shows.
-- The order of a miss's differences and of the unused entries, and the wording of misses and
-  reports.
+- The order of a miss's differences and of the unused entries, and the wording of misses, reports
+  and a `PairError`.
 - Saving as JSON, and tasks that share a replay.
