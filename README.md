@@ -232,6 +232,7 @@ These are proved of the calls that you make, from `Replay.new` through `pair` an
   same kinds. An identifier that's a JSON number only matches another number.
 - If several entries could answer, an unused one goes before a repeat, and then the earliest.
 - A recorded identifier is paired with one fresh one for the whole replay, and no two share one.
+  Each of the two is the other's *partner*.
 - An answer pairs no identifiers but those of its request, and those that were found in its recorded
   reply. A new one that only the reply holds is paired with itself.
 - `pair` succeeds just when neither text is empty, a recorded request has that identifier under that
@@ -241,24 +242,27 @@ These are proved of the calls that you make, from `Replay.new` through `pair` an
   out a recorded identifier that's already another's fresh one. A refusal uses no entry, pairs no
   identifiers, and is added to the report.
 - Each difference that a miss lists is real, and each field or key that differs is listed once.
-  Where a request's identifiers contradict each other, some are paired and the rest are listed.
+  If a request contradicts itself, as with two fresh identifiers for one recorded one, then one is
+  taken as right and the other is listed.
 - No entry has fewer differences, counted that way, than the one that a miss calls closest. Ties go
-  as NOTES.md says, and the entry's `standing` is true.
+  as NOTES.md says. The entry's `standing` says truly whether it's next, repeatable, waiting for an
+  earlier entry or used.
 - The list of unused entries has each entry that never answered, once, and no others. `finish`
   succeeds just when there are none and no request was refused.
 
 ### Where the proofs stop
-- They say which entry answers, and stop where its reply is fetched and handed to your `swap_ids`.
-  It's proved that `fresh` returns the partner for its text and kind, and that a reply which is a
-  single identifier is found to hold just that one, and comes out as its partner. It's also proved
-  that a reply counts as holding just what each of its calls finds alone. The search inside a text,
-  and putting the fresh identifiers in other replies, are only tested.
-- They start from a request's fields, so taking a URL or a body apart is only tested. Of that, it's
-  just proved that reading JSON always ends, and that given the way to a value, the first path that
-  fits it is chosen.
-- `Replay` is generic, so its claims are proved for the types and functions of the demo and of
-  the programs in test/, and for Int. The part that compares requests and chooses an entry never
-  sees your types, and is proved for all requests.
+- They say which entry answers and which identifiers are paired, but not what the reply says. That
+  you get that entry's reply, with the fresh identifiers in it, is only tested. `fresh` is proved to
+  look up the right partner, but not that `answer` gives it this replay's pairs to look in.
+- Which identifiers `fresh_within` and `fresh_json` find in a reply is only tested. It's proved that
+  a reply counts as holding just those and the ones passed to `fresh`, and that no call affects what
+  another finds.
+- They start from a request's fields, so taking a URL or a body apart is only tested. Two small
+  parts are proved: reading JSON always ends, and looking a value up among your paths gives the
+  first that fits.
+- The part that compares requests and chooses an entry never sees your types, and is proved for all
+  requests. `Replay`, which wraps it, is generic, so it's proved only for the types that this project
+  uses: Int, and those of the demo and the programs in test/.
 - They're about calls that return, and don't rule out a panic.
 
 ## What's checked as it runs
