@@ -101,3 +101,152 @@ I read each rule in README.md against its claims, and one passage said too much:
 is a single identifier is proved to come out as its partner. That's proved of a helper, given the
 right pairs, and not of `answer`. In a scratch copy where `answer` made its replies with no pairs at
 all, its claims were still proved. README.md now says that this is only tested, for every reply.
+
+## 2027-01-06, at 9149f99
+Two more bugs, both about speed. I saw no answer that SPEC.md, README.md or NOTES.md rules out. The
+code hasn't changed since the review above, so its bug is still open.
+
+### What I tried
+I looked where that review didn't, with programs and tests that aren't committed.
+- Tasks that share a replay: eight in simulated orders, with repeats and identifiers that trade
+  places, four under a deadline, and 10,000 at once. No request went astray.
+- 30,000 small replays against a model in Python, with many ties. Their 85,000 replies, 99,000
+  misses and every report agreed word for word.
+- Saving optionals, bytes, floats, variants, 100 MB of text, and a recording inside a recording. All
+  came back the same. A file that was empty, cut short or doubled was refused.
+- README.md's two programs, the demo, and a release of a program that adds the package.
+- By hand: JSON inside JSON, a URL inside a URL, wrong kinds, and what a failed test prints.
+- Times, changing one thing at once: the order of sessions, repeats, and the number of routes.
+
+### Bug 1: sessions take minutes if two groups of them run in the other order
+**Input.** Each session is one request, whose key is an identifier. It has an exact action, and the
+identifier of one of three shops. The buyers were recorded before the browsers. The replay runs the
+browsers first, and keeps the recorded order within each group.
+
+```stet
+import local/cassette { Field, IdSwap, Recording, Replay, Value, exact, field, id }
+
+data Call { session: Text, action: Text, shop: Text }
+
+fn fields_of(call: Call) -> List<Field> {
+  [field("action", exact(call.action)), field("shop", id(call.shop))]
+}
+
+fn key(call: Call) -> Value { id(call.session) }
+fn swap_ids(edit _reply: Int, edit _ids: IdSwap) {}
+
+fn call_for(run: Str, action: Str, i: Int) -> Call {
+  Call { session: "{run}-{action}-{i}", action, shop: "{run}-shop-{i % 3}" }
+}
+
+fn time_replay(count: Int, actions: [Text]) {
+  var recording = Recording<Call, Int>.new()
+  for action in ["buy", "browse"] {
+    for i in 0..count { recording.add(call_for("old", action, i), i) }
+  }
+
+  started = Clock.monotonic()
+  var replay = Replay.new(recording, fields_of, key, swap_ids)
+  for action in actions {
+    for i in 0..count { if replay.answer(call_for("new", action, i)) != i { panic("wrong") } }
+  }
+
+  replay.finish()
+  Console.print("{2 * count} {actions}: {Clock.monotonic() - started}")
+}
+
+fn main() {
+  for count in [5_000, 10_000, 25_000] {
+    time_replay(count, ["buy", "browse"])
+    time_replay(count, ["browse", "buy"])
+  }
+}
+```
+
+**Right answer.** About a second in either order. Conversations may interleave, and README.md says
+that a new key is compared with the sessions that open with the same exact fields, earliest first.
+Here the earliest of those that isn't open yet always matches, so the slow case that it warns of
+doesn't apply.
+
+**What it did.** The replies were right, but the time grew with the square. With one shop in place
+of three, 50,000 sessions took 0.4 s with the browsers first.
+
+| Sessions | Buyers first | Browsers first |
+|-|-|-|
+| 10,000 | 0.1 s | 9 s |
+| 20,000 | 0.2 s | 57 s |
+| 50,000 | 0.5 s | 434 s |
+
+### Bug 2: a repeatable entry takes minutes if a large request comes after it
+**Input.** One conversation has a small status poll, and then an upload of a megabyte of JSON. The
+test polls 10,000 times, as it would once a second for three simulated hours, and then uploads.
+
+```stet
+import local/cassette { Field, IdSwap, Recording, Replay, Value, exact, json_fields }
+
+fn fields_of(body: Text) -> List<Field> { json_fields("body", body) }
+fn key(_body: Text) -> Value { exact("all") }
+fn swap_ids(edit _reply: Text, edit _ids: IdSwap) {}
+
+fn main() {
+  poll = `{"op":"status"}`
+  upload = "[{List.filled(25_000, `{"id":12345,"name":"green tea","qty":2}`).join(",")}]"
+  for (copies, is_repeatable) in [(10_000, false), (1, true)] {
+    var recording = Recording<Text, Text>.new()
+    for _ in 0..copies { recording.add(poll, "busy", is_repeatable) }
+    recording.add(upload, "stored")
+    started = Clock.monotonic()
+    var replay = Replay.new(recording, fields_of, key, swap_ids)
+    for _ in 0..10_000 { if replay.answer(poll) != "busy" { panic("wrong") } }
+    if replay.answer(upload) != "stored" { panic("wrong") }
+    replay.finish()
+    Console.print("{is_repeatable}: {Clock.monotonic() - started}")
+  }
+}
+```
+
+**Right answer.** Both replays take a second or two, which is README.md's time for a body of a
+megabyte. It only warns that a miss is slow, and no request misses here.
+
+**What it did.** The replies were right. With the poll recorded 10,000 times, the replay took 0.4 s.
+With it recorded once as repeatable, it took 289 s, and 194 s in another run. That's 20 to 30 ms for
+each poll of 15 bytes.
+
+### For the owner to decide
+These follow the written rules too, and their numbers go on from the list above.
+
+**A wrong reply, and `finish` still succeeds:**
+
+13. A kind that no request has is accepted in a reply, though `pair` refuses it as a typo. If the
+    request has `id("k1")` and that's now `z9`, then `fresh("k1", "order")` gives `k1`.
+14. A search with an empty list of kinds swaps nothing. Identifiers that have no kind need
+    `search: [("/self", [""])]`, which README.md doesn't show.
+15. `fresh_within` knows nothing of JSON's escapes. If `k1` is now `dom\user`, then `{"id":"k1"}`
+    becomes `{"id":"dom\user"}`, which isn't JSON. A search by `fresh_json` does the same to JSON
+    that's inside a string. And `José` stays as recorded where it's spelled `Jos\u00e9`.
+16. An identifier's path with a `*` turns off a search that it overlaps. With `/*` for identifiers and
+    `/self` to search, `{"id":"k1","self":"/o/k1"}` becomes `{"id":"z9","self":"/o/k1"}`.
+
+**A client's mistake passes:**
+
+17. A client can make up a session that the service should have given it. Record a login whose reply
+    is `s1`, and then a purchase with the key `id("s1")`. A purchase with the key `other` is answered
+    before any login, the login then returns `other`, and `finish` succeeds.
+
+**The reason for a failure is hidden:**
+
+18. A miss can blame the order when the order was right. Recorded `1` is now `2`, and the next two
+    entries are the same request, with the replies `2` and `3`. That request is refused because `2`
+    would clash. But the miss names the later entry, says "it's too early for that entry:
+    entries[1] comes first", and never mentions the clash.
+19. A test that fails at `finish` prints the raw record, unused entries first. With 30 of those, it's
+    cut off before the miss that explains the failure, which is only in a file that Stet names.
+
+**Time, memory and panics:**
+
+20. Each route or path slows every request, even if the first one fits. 100,000 small entries took
+    1 s with one route, 4 s with 50 and 33 s with 500. With 100 JSON paths they took 20 s.
+21. A client that retries can fill the memory. 100 small requests that missed a recorded body of a
+    megabyte made a report of 354 MB, and the program used 4 GB.
+22. If tasks share a replay as README.md suggests, the panic for a faulty `swap_ids` ends the whole
+    program, even inside `tasks.isolated`.
