@@ -1,10 +1,7 @@
 # Notes
 
 ## Open questions about the spec
-- **What if `pair` contradicts a pair that the replay already has?** The ticket allows the call at
-  any point, and doesn't list this among its failures. But rule 4 can't hold if it succeeds, so it
-  fails, and names the pair that's in the way. That includes an identifier that a reply has already
-  sent as recorded. Repeating a pair is fine.
+None.
 
 ## Rules that always hold
 1. No recorded reply is given twice, unless I marked it repeatable.
@@ -24,6 +21,7 @@
 10. Once I've paired an identifier, replies carry the fresh one and requests have to use it, just as
     if a request had brought it. If it's a conversation key, the fresh one gets that conversation.
 11. `pair` uses no entry and adds nothing to the report, and if it fails it changes nothing.
+12. `pair` fails if either identifier already has another partner, and repeating a pair succeeds.
 
 ## Other rules
 - A request can't skip an entry of its conversation, even a repeatable one.
