@@ -80,6 +80,10 @@ fn IdSearch.ids_with_text(self, text: Str, kinds: [Text]) -> List<Id> {
 // Returns the start and the end of each identifier of these kinds, unless it's part of a longer run
 // of ASCII letters and digits. The longest wins where several start together, and none overlap.
 fn IdSearch.find_all(self, text: Str, kinds: [Text]) -> List<(Size, Size)> {
+  claim every span in result {
+    splits_no_escape(text, span.0) and splits_no_escape(text, span.1)
+  }
+
   var wanted: List<read Words> = kinds.filter_map(kind => @plain.get(kind))
   if text.has('%') { wanted.append(kinds.filter_map(kind => @encoded.get(kind))) }
 
@@ -126,3 +130,14 @@ fn ends_with_hex(text: [u8], prefix: Str, digit_count: Size) -> Bool {
     and digits.size == digit_count
     and digits.all(digit => digit.to_digit(16) is not none)
 }
+
+// Whether cutting the text at this position leaves each percent escape in one piece.
+spec fn splits_no_escape(text: Str, cut: Int) -> Bool {
+  every at in 0..text.size - 2 {
+    if text[at] == '%' and is_hex(text[at + 1]) and is_hex(text[at + 2]) {
+      cut <= at or cut >= at + 3
+    }
+  }
+}
+
+spec fn is_hex(byte: u8) -> Bool { byte is '0'..='9' | 'a'..='f' | 'A'..='F' }

@@ -74,6 +74,8 @@ table Piece     | written: Str {
   encoded_slash | "%2F"
   small_slash   | "%2f"
   accented      | "é"
+  percent       | "%"
+  digits        | "2F"
 }
 
 type Kind = order | user
@@ -105,9 +107,19 @@ fn splits_run(text: [u8], at: Int) -> Bool {
   0 < at < text.size and is_alphanumeric(text[at - 1]) and is_alphanumeric(text[at])
 }
 
-// Returns the readings that win here. Every % in these texts begins an escape.
+fn begins_escape(text: [u8], at: Int) -> Bool {
+  text.slice(at, at + 3) is some(['%', high, low])
+    and [high, low].all(byte => "0123456789abcdefABCDEF".bytes.has(byte))
+}
+
+fn splits_escape(text: [u8], at: Int) -> Bool {
+  begins_escape(text, at - 1) or begins_escape(text, at - 2)
+}
+
+// Returns the readings that win here.
 fn readings_at(text: [u8], at: Int, names: [Name]) -> List<Reading> {
-  if splits_run(text, at) and not (at >= 3 and text[at - 3] == '%') { return [] }
+  if splits_escape(text, at) { return [] }
+  if splits_run(text, at) and not begins_escape(text, at - 3) { return [] }
 
   found = names
     .flat_map(name => [
@@ -122,6 +134,7 @@ fn readings_at(text: [u8], at: Int, names: [Name]) -> List<Reading> {
     .filter(
       each => text[at..].starts_with(each.written) and not splits_run(text, at + each.written.size)
     )
+    .filter(each => not splits_escape(text, at + each.written.size))
 
   best = found.map(each => (each.written.size, each.is_plain)).max()
   found.filter(each => best == (each.written.size, each.is_plain))

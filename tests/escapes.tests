@@ -58,3 +58,25 @@ test "a reply doesn't hold an identifier that would start inside an escape" {
   expect replay.answer([order("9755")]) == "ok"
   expect replay.finish() succeeds
 }
+
+// Returns every text of this size that's made of these characters.
+fn texts_of(characters: Str, size: Size) -> List<Text> {
+  if size == 0 { return [""] }
+  texts_of(characters, size - 1)
+    .flat_map(text => characters.char_list().map(last => "{text}{last}"))
+}
+
+fn escapes_in(text: Str) -> List<Str> {
+  List
+    .filled_by(text.size, at => text[at..].first_bytes(3))
+    .filter(part => part.starts_with("%") and part.bytes.percent_decode() is not none)
+}
+
+test "every escape survives, whichever part of a short text is an identifier" {
+  text = texts_of("%2aFg-", 4).join(" ")
+  recorded = each(texts_of("%2aFg", 1) + texts_of("%2aFg", 2) + texts_of("%a", 3))
+  var replay = replay_of([([order(recorded)], text)], swap_orders(_, _, Format.plain))
+  reply = replay.answer([order("<{recorded}>")])
+  expect reply.contains("<{recorded}>")
+  expect escapes_in(reply) == escapes_in(text)
+}
