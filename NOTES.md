@@ -22,6 +22,7 @@ None.
     if a request had brought it. If it's a conversation key, the fresh one gets that conversation.
 11. `pair` uses no entry and adds nothing to the report, and if it fails it changes nothing.
 12. `pair` fails if either identifier already has another partner, and repeating a pair succeeds.
+13. Swapping identifiers never splits a percent escape in a searched text.
 
 ## Other rules
 - A request can't skip an entry of its conversation, even a repeatable one.

@@ -92,6 +92,9 @@ digits and `-._~` written as `%XX` in capitals, and puts the fresh one in the sa
 `?to=ann%2B41%40x.io` can become `?to=ann%2B97%40x.io`. Where the same stretch is one identifier as
 it stands and another encoded, the one as it stands wins.
 
+An identifier never starts or ends inside a *percent escape*, which is any `%` with two hex digits
+after it, in either case. It may start right after one. So `size%2041` can hold `41`, but not `2041`.
+
 `swap_ids` runs more than once for a reply, the first time with no identifier changed. It has to
 make the same calls every time: the same texts and kinds, in the same order, with none added or left
 out. So pass each recorded text once, and sort or join afterwards. Otherwise `answer` panics, and
@@ -221,6 +224,9 @@ of that size takes 10 ms or more for each entry of the recording.
   would need encoding.
 - No other spelling is found, such as `a%2fb` or `a%252Fb` for `a/b`, or `a+b` for `a b`. Nor is an
   identifier after a double escape, as in `%252Fk-41`. Those go out as recorded.
+- A search takes whatever looks like a percent escape for one, so `ab12` isn't found in `%ab12%`.
+- A backslash escape can be split: `n1` is found in `\n1`. So JSON is better swapped by its paths,
+  with `fresh_json`.
 
 ## What's proved
 These are proved of the calls that you make, from `Replay.new` through `pair` and `answer` to `finish`.
@@ -256,7 +262,8 @@ These are proved of the calls that you make, from `Replay.new` through `pair` an
   look up the right partner, but not that `answer` gives it this replay's pairs to look in.
 - Which identifiers `fresh_within` and `fresh_json` find in a reply is only tested. It's proved that
   a reply counts as holding just those and the ones passed to `fresh`, and that no call affects what
-  another finds.
+  another finds. It's also proved that nothing a search finds starts or ends inside a percent escape.
+  That just those stretches are replaced is only tested.
 - They start from a request's fields, so taking a URL or a body apart is only tested. Two small
   parts are proved: reading JSON always ends, and looking a value up among your paths gives the
   first that fits.

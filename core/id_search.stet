@@ -78,7 +78,8 @@ fn IdSearch.ids_with_text(self, text: Str, kinds: [Text]) -> List<Id> {
 }
 
 // Returns the start and the end of each identifier of these kinds, unless it's part of a longer run
-// of ASCII letters and digits. The longest wins where several start together, and none overlap.
+// of ASCII letters and digits, or would split a percent escape. The longest wins where several
+// start together, and none overlap.
 fn IdSearch.find_all(self, text: Str, kinds: [Text]) -> List<(Size, Size)> {
   claim every span in result {
     splits_no_escape(text, span.0) and splits_no_escape(text, span.1)
@@ -89,11 +90,11 @@ fn IdSearch.find_all(self, text: Str, kinds: [Text]) -> List<(Size, Size)> {
 
   var found = List<(Size, Size)>(), end: Size = 0
   for at in 0..text.size {
-    if at < end or (is_inside_word(text, at) and not ends_with_escape(text.bytes[..at])) {
-      continue
-    }
+    if at < end or not can_start_at(text, at) { continue }
 
     for words in wanted {
+      invariant splits_no_escape(text, end)
+
       if words.longest_at(text, at) is some(word) { end = max(end, at + word.size) }
     }
 
@@ -104,13 +105,37 @@ fn IdSearch.find_all(self, text: Str, kinds: [Text]) -> List<(Size, Size)> {
 }
 
 fn Words.longest_at(self, text: Str, start: Size) -> Str? {
+  claim if result is some(word) { splits_no_escape(text, start + word.size) }
+
   for size in @sizes_descending {
     candidate = text.slice(start, start + size) else continue
-    if not is_inside_word(text, start + size) and @texts.has(candidate) { return candidate }
+    if can_end_at(text, start + size) and @texts.has(candidate) { return candidate }
   }
 
   none
 }
+
+fn can_start_at(text: Str, at: Size) -> Bool {
+  (not is_inside_word(text, at) or ends_with_escape(text.bytes[..at]))
+    and not is_inside_percent_escape(text, at)
+}
+
+fn can_end_at(text: Str, at: Size) -> Bool {
+  not is_inside_word(text, at) and not is_inside_percent_escape(text, at)
+}
+
+fn is_inside_percent_escape(text: Str, at: Size) -> Bool {
+  has_percent_escape_at(text, at - 1) or has_percent_escape_at(text, at - 2)
+}
+
+fn has_percent_escape_at(text: [u8], at: Int) -> Bool {
+  0 <= at < text.size - 2
+    and text[at] == '%'
+    and is_hex_digit(text[at + 1])
+    and is_hex_digit(text[at + 2])
+}
+
+fn is_hex_digit(byte: u8) -> Bool { byte.to_digit(16) is not none }
 
 fn is_inside_word(text: Str, at: Int) -> Bool {
   0 < at < text.size and is_word_byte(text[at - 1]) and is_word_byte(text[at])
@@ -121,14 +146,8 @@ fn is_word_byte(byte: u8) -> Bool { byte.is_letter() or byte.is_digit() }
 // An escape such as %2F, \n or \u003c ends with a letter or a digit, but doesn't begin a word.
 fn ends_with_escape(text: [u8]) -> Bool {
   text.last_items(2) is ['\\', 'b' | 'f' | 'n' | 'r' | 't']
-    or ends_with_hex(text, "%", 2)
-    or ends_with_hex(text, "\\u", 4)
-}
-
-fn ends_with_hex(text: [u8], prefix: Str, digit_count: Size) -> Bool {
-  text.last_items(prefix.size + digit_count).strip_prefix(prefix) is some(digits)
-    and digits.size == digit_count
-    and digits.all(digit => digit.to_digit(16) is not none)
+    or has_percent_escape_at(text, text.size - 3)
+    or (text.last_items(6) is ['\\', 'u', _, _, _, _] and text.last_items(4).all(is_hex_digit))
 }
 
 // Whether cutting the text at this position leaves each percent escape in one piece.

@@ -15,7 +15,7 @@ expect marked(["a1", "é"], "注文a1をé") == "注文[a1]を[é]"
 expect marked(["1"], `%201 %2G1 %21 \n1 \x1 \u00201 \u0021`)
   == `%20[1] %2G1 %21 \n[1] \x1 \u0020[1] \u0021`
 
-expect marked(["20", "ab12"], "%20x %ab12%") == "%20x %[ab12]%"
+expect marked(["20", "ab12"], "%20x %ab12%") == "%20x %ab12%"
 expect marked([""], "a b") == "a b"
 expect marked([], "key") == "key"
 

@@ -73,8 +73,9 @@ pub fn IdSwap.fresh(edit self, recorded: Str, kind: Str = "") -> Text {
 }
 
 // Returns the text with `fresh` applied to each identifier of this kind that a recorded request
-// has, unless it's only part of a longer run of ASCII letters and digits. This can't tell an
-// identifier from other text that looks like it, so use `fresh` for short ones such as "1".
+// has, unless it's only part of a longer run of ASCII letters and digits, or would start or end
+// inside a percent escape. This can't tell an identifier from other text that looks like it, so use
+// `fresh` for short ones such as "1".
 //
 // It also finds an identifier as `percent_encode` spells it, and then encodes the fresh one too.
 //
