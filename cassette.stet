@@ -228,6 +228,11 @@ pub fn Replay.answer(edit self, request: Request) -> Reply fails Miss {
       and identical(@misses, old @misses + [refusal])
   }
 
+  // If it matches an entry that's next, only a clash can have stopped it, and the miss shows one.
+  claim if fails Miss(refusal) {
+    if miss.matches_next(@player, asked) { miss.shows_clash(refusal) }
+  }
+
   summary = fields.summarize(@conversation_of(request), @fields_of(request))
   position = @player.play(summary) else {
     refusal = miss.explain(@player, summary)

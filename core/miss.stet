@@ -1,7 +1,8 @@
 // Explains why a request has no reply.
 
-import ./comparison { Difference }
+import ./comparison { Difference, is_same_request }
 import ./fields { Summary }
+import ./id_map { IdMap }
 import ./player { Player }
 import ./script { Script, is_in }
 
@@ -106,6 +107,24 @@ pub spec fn explains(miss: Miss, player: Player, request: Summary) -> Bool {
         at == closest.position or is_closer(player, request, closest.position, at)
       }
   }
+}
+
+// Whether the request is that of some conversation's next entry, whatever its reply holds.
+pub spec fn matches_next(player: Player, request: Summary) -> Bool {
+  any at, step in player.script.steps {
+    has_standing(player.script, at, :next) and any ids: IdMap {
+      ids.has_all(player.ids) and is_same_request(step.request, request, ids)
+    }
+  }
+}
+
+// Whether the miss names an entry that's next, and blames just a clash in its reply.
+pub spec fn shows_clash(miss: Miss) -> Bool {
+  miss.closest is some(closest)
+    and closest.standing is :next
+    and closest.differences is [only]
+    and only.place is :reply
+    and only.conflict is not none
 }
 
 spec fn is_closer(player: Player, request: Summary, one: Size, other: Size) -> Bool {

@@ -48,8 +48,7 @@ fn Model.may_use(self, position: Int) -> Bool {
 }
 
 // Returns all the pairs that there would be if this entry answered the call.
-fn Model.pairs_after(self, position: Int, call: Call) -> List<(Name, Name)>? {
-  entry = @entries[position]
+fn Model.pairs_after(self, entry: Recorded, call: Call) -> List<(Name, Name)>? {
   if entry.call.is_write != call.is_write or entry.call.ids.size != call.ids.size { return none }
 
   var pairs = copy @pairs
@@ -76,7 +75,7 @@ fn Model.answer(edit self, call: Call) -> Answer? {
   for is_repeat in [false, true] {
     for position in 0..@entries.size {
       if @history.has(position) != is_repeat or not @may_use(position) { continue }
-      @pairs = @pairs_after(position, call) else continue
+      @pairs = @pairs_after(@entries[position], call) else continue
       @history.push(position)
       ids = @entries[position].reply_ids.flat_map(name => {
         @pairs.filter(pair => pair.0 == name).first_items(1).map(pair => spelled(pair.1))
@@ -87,6 +86,14 @@ fn Model.answer(edit self, call: Call) -> Answer? {
   }
 
   none
+}
+
+// Returns the earliest entry that's next, and would answer the call if its reply held no names.
+fn Model.next_match(self, call: Call) -> Int? {
+  @unused().first_where(position => {
+    @may_use(position)
+      and @pairs_after(Recorded { ..@entries[position], reply_ids: [] }, call) is not none
+  })
 }
 
 fn Model.pair(edit self, recorded: Name, fresh: Name) -> Outcome {
@@ -183,6 +190,12 @@ fn compare_with_model(entries: [Recorded], turns: [(Pairing, Move)], shift: Lett
       expect replay.answer(call) == answer
     } else {
       expect replay.answer(call) fails cassette.Miss { .. }
+      if model.next_match(call) is some(position) {
+        expect replay.report().misses[miss_count].closest is some(closest)
+          and closest.position == position
+          and closest.differences.map(difference => difference.place) == [:reply]
+      }
+
       miss_count += 1
     }
   }
