@@ -23,6 +23,8 @@ None.
 11. `pair` uses no entry and adds nothing to the report, and if it fails it changes nothing.
 12. `pair` fails if either identifier already has another partner, and repeating a pair succeeds.
 13. Swapping identifiers never splits a percent escape in a searched text.
+14. If my request matches its conversation's next entry, and is refused because that entry's reply
+    would clash, the miss shows a clash.
 
 ## Other rules
 - A request can't skip an entry of its conversation, even a repeatable one.

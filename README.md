@@ -245,14 +245,16 @@ These are proved of the calls that you make, from `Replay.new` through `pair` an
   kind, and neither identifier has another partner. It then pairs those two and no others, uses no
   entry and adds nothing to the report. If it fails, it changes nothing, and its `reason` is true.
 - A request is refused only if no entry could answer it under those rules, or answering would send
-  out a recorded identifier that's already another's fresh one. A refusal uses no entry, pairs no
-  identifiers, and is added to the report.
+  out a recorded identifier that's already another's fresh one, which is a *clash*. A refusal uses
+  no entry, pairs no identifiers, and is added to the report.
 - Each difference that a miss lists is real, and each field or key that differs is listed once.
   If a request contradicts itself, as with two fresh identifiers for one recorded one, then one is
   taken as right and the other is listed.
-- No entry has fewer differences, counted that way, than the one that a miss calls closest. Ties go
-  as NOTES.md says. The entry's `standing` says truly whether it's next, repeatable, waiting for an
-  earlier entry or used.
+- No entry has fewer differences, counted that way, than the one that a miss calls closest. A clash
+  in an entry's reply doesn't count, and ties go as NOTES.md says. The entry's `standing` says truly
+  whether it's next, repeatable, waiting for an earlier entry or used.
+- If a refused request matches its conversation's next entry, the miss names an entry that's next,
+  and its one difference is a clash.
 - The list of unused entries has each entry that never answered, once, and no others. `finish`
   succeeds just when there are none and no request was refused.
 

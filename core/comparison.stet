@@ -17,7 +17,7 @@ pub fn compare(recorded: Summary, actual: Summary, known: IdMap) -> Comparison {
 
   // There's a difference only if no way of pairing the new identifiers would do.
   claim every ids: IdMap {
-    if ids.has_all(known) and is_same_request(recorded, actual, ids) {
+    if known.allows_all(ids) and is_same_request(recorded, actual, ids) {
       result.differences.is_empty() and ids.has_all(result.pairs)
     }
   }
@@ -48,7 +48,7 @@ pub fn compare(recorded: Summary, actual: Summary, known: IdMap) -> Comparison {
     }
 
     invariant every ids: IdMap {
-      if ids.has_all(known) and is_same_request(recorded, actual, ids) {
+      if known.allows_all(ids) and is_same_request(recorded, actual, ids) {
         differences.is_empty() and ids.has_all(pairs)
       }
     }
@@ -69,7 +69,7 @@ pub fn compare(recorded: Summary, actual: Summary, known: IdMap) -> Comparison {
     }
 
     invariant every ids: IdMap {
-      if ids.has_all(known) and is_same_request(recorded, actual, ids) { differences.is_empty() }
+      if known.allows_all(ids) and is_same_request(recorded, actual, ids) { differences.is_empty() }
     }
 
     if not recorded.values.has(place) {
@@ -166,9 +166,10 @@ pub spec fn is_reply_clash(
     and is_justified(difference, known, pairs)
 }
 
-// Whether `ids` has all the pairs so far, and pairs the reply's other identifiers with themselves.
+// Whether `ids` agrees with the pairs so far, and pairs the reply's other identifiers with
+// themselves.
 pub spec fn keeps_new_ids(ids: IdMap, reply_ids: [Id], known: IdMap, pairs: IdMap) -> Bool {
-  ids.has_all(known) and ids.has_all(pairs) and every id in reply_ids {
+  known.allows_all(ids) and ids.has_all(pairs) and every id in reply_ids {
     ids.has(id, id) or known.fresh_for.has(id) or pairs.fresh_for.has(id)
   }
 }

@@ -1,9 +1,9 @@
 // Explains why a request has no reply.
 
-import ./comparison { Difference, is_same_request }
+import ./comparison { Difference, compare, is_same_request }
 import ./fields { Summary }
 import ./id_map { IdMap }
-import ./player { Player }
+import ./player { Player, is_refusal }
 import ./script { Script, is_in }
 
 // `closest` is none only if the recording is empty. A failed test shows just the start of a value,
@@ -26,8 +26,13 @@ pub fn explain(player: Player, take request: Summary) -> Miss {
   claim explains(result, player, old request)
   claim if result.closest is some(closest) {
     every at in 0..player.script.steps.size {
-      closest.differences.size <= player.compare_with(at, old request).differences.size
+      request_differences(player, closest.position, old request).size
+        <= request_differences(player, at, old request).size
     }
+  }
+
+  claim if is_refusal(player, player, old request) and matches_next(player, old request) {
+    shows_clash(result)
   }
 
   var best: Size? = none, best_rank = (0, false, 0)
@@ -51,6 +56,11 @@ pub fn explain(player: Player, take request: Summary) -> Miss {
   }
 
   position = best else return Miss { request, closest: none }
+  prove if matches_next(player, request) {
+    request_differences(player, position, request).is_empty()
+      and has_standing(player.script, position, :next)
+  }
+
   closest = Closest {
     position,
     recorded: player.script.steps[position].request,
@@ -61,14 +71,14 @@ pub fn explain(player: Player, take request: Summary) -> Miss {
   Miss { request, closest }
 }
 
-// The closest entry has the fewest differences. A tie goes to the request's own conversation, and
-// then to the entry that the test most likely meant.
+// The closest entry's request has the fewest differences. A tie goes to the request's own
+// conversation, and then to the entry that the test most likely meant.
 fn rank_of(player: Player, position: Size, request: Summary) -> (Int, Bool, Int) {
   require position < player.script.steps.size
 
   claim is_rank(result, player, position, request)
 
-  differences = player.compare_with(position, request).differences
+  differences = request_differences(player, position, request)
   is_elsewhere = differences.any(difference => difference.place is :conversation)
   remoteness = match standing_of(player.script, position) {
     :next => 0
@@ -78,6 +88,13 @@ fn rank_of(player: Player, position: Size, request: Summary) -> (Int, Bool, Int)
   }
 
   (differences.size, is_elsewhere, remoteness)
+}
+
+// A clash in the entry's reply is left out, since it doesn't make the two requests less alike.
+fn request_differences(player: Player, position: Size, request: Summary) -> List<Difference> {
+  require position < player.script.steps.size
+
+  compare(player.script.steps[position].request, request, player.ids).differences
 }
 
 fn standing_of(script: Script, position: Size) -> Standing {
@@ -113,7 +130,7 @@ pub spec fn explains(miss: Miss, player: Player, request: Summary) -> Bool {
 pub spec fn matches_next(player: Player, request: Summary) -> Bool {
   any at, step in player.script.steps {
     has_standing(player.script, at, :next) and any ids: IdMap {
-      ids.has_all(player.ids) and is_same_request(step.request, request, ids)
+      player.ids.allows_all(ids) and is_same_request(step.request, request, ids)
     }
   }
 }
@@ -131,8 +148,8 @@ spec fn is_closer(player: Player, request: Summary, one: Size, other: Size) -> B
   script = player.script
   if one >= script.steps.size or other >= script.steps.size { return false }
 
-  ones = player.compare_with(one, request).differences
-  others = player.compare_with(other, request).differences
+  ones = request_differences(player, one, request)
+  others = request_differences(player, other, request)
   if ones.size != others.size { return ones.size < others.size }
   if has_same_key(ones) != has_same_key(others) { return has_same_key(ones) }
 
@@ -144,8 +161,8 @@ spec fn is_closer(player: Player, request: Summary, one: Size, other: Size) -> B
 
 spec fn is_rank(rank: (Int, Bool, Int), player: Player, position: Size, request: Summary) -> Bool {
   position < player.script.steps.size
-    and rank.0 == player.compare_with(position, request).differences.size
-    and rank.1 != has_same_key(player.compare_with(position, request).differences)
+    and rank.0 == request_differences(player, position, request).size
+    and rank.1 != has_same_key(request_differences(player, position, request))
     and rank.2
       == (if player.script.is_ready(position) { 0 } else { 2 })
         + (if player.script.is_used(position) { 1 } else { 0 })

@@ -73,7 +73,7 @@ pub fn Player.compare_with(self, position: Size, request: Summary) -> Comparison
 
   claim @ids.allows_all(result.pairs)
   claim if result.differences.is_empty() { @is_paired(position, request, result.pairs) }
-  claim if can_answer(@script.steps[position], request, @ids) { result.differences.is_empty() }
+  claim result.differences.is_empty() == can_answer(@script.steps[position], request, @ids)
 
   // Each listed difference is real, and each place where the requests differ is listed once.
   claim every each in result.differences {
@@ -246,7 +246,7 @@ spec fn pairs_just(step: Step, request: Summary, before: IdMap, after: IdMap) ->
 // partner for each identifier in its reply.
 pub spec fn can_answer(step: Step, request: Summary, known: IdMap) -> Bool {
   any ids: IdMap {
-    ids.has_all(known)
+    known.allows_all(ids)
       and is_same_request(step.request, request, ids)
       and every id in step.reply_ids {
         ids.has(id, id) or known.fresh_for.has(id) or holds(step.request, id)
