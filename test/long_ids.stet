@@ -1,4 +1,4 @@
-// Searches replies for long identifiers of many lengths, and prints how long that takes.
+// Searches replies for long identifiers of many lengths, and prints how long each replay takes.
 
 import cassette { Field, IdSwap, Recording, Replay, Value, exact, field, id }
 
@@ -7,29 +7,62 @@ const entry_count = 1_000
 // A replay takes under a second, and a minute or more if each length is tried at each place.
 const time_limit = 10s
 
-data TooSlow {}
-data WrongReply { number: Int }
+// Tokens differ at their start or at their end, or have to be percent-encoded.
+type Style = distinct_start | distinct_end | encoded
+
+// A reply has nothing like a token, or the starts of many, or a few whole ones.
+type Content = rows | starts | tokens
+
+data TooSlow { style: Style, content: Content }
+data WrongReply { style: Style, content: Content, number: Int }
 
 fn token_fields(token: Text) -> List<Field> { [field("token", id(token))] }
 fn conversation(_token: Text) -> Value { exact("all") }
 fn swap_ids(edit reply: Text, edit ids: IdSwap) { reply = ids.fresh_within(reply) }
 
 // `run` is part of each identifier, so that the recording and the replay have different ones.
-fn token_for(number: Int, run: Str) -> Text { "{run}{number}".pad_end(800 + number % 200, 'x') }
+fn token_for(style: Style, number: Int, run: Str) -> Text {
+  size = 800 + number % 200
+  match style {
+    :distinct_start => "{run}{number}".pad_end(size, 'x')
+    :distinct_end => "{run}{number}".pad_start(size, 'x')
+    :encoded => "{run}/{number}".pad_end(size, 'x')
+  }
+}
 
-const rows: Text = `{"id":12345,"name":"green tea","qty":2},`.repeat(125)
+// Each reply is about 5 KB.
+fn reply_for(content: Content, token: Str) -> Text {
+  match content {
+    :rows => `{"id":12345,"name":"green tea","qty":2},`.repeat(125)
+    :starts => "{token.percent_encode().first_bytes(9)} ".repeat(500)
+    :tokens => "?after={token.percent_encode()} ".repeat(5)
+  }
+}
 
-fn main() {
+fn run_shape(style: Style, content: Content) {
   started = Clock.monotonic()
   var recording = Recording<Text, Text>.new()
-  for number in 0..entry_count { recording.add(token_for(number, "old"), rows) }
+  for number in 0..entry_count {
+    token = token_for(style, number, "old")
+    recording.add(token, reply_for(content, token))
+  }
 
   var replay = Replay.new(recording, token_fields, conversation, swap_ids)
   for number in 0..entry_count {
-    if replay.answer(token_for(number, "new")) != rows { fail WrongReply { number } }
-    if Clock.monotonic() - started > time_limit { fail TooSlow {} }
+    token = token_for(style, number, "new")
+    if replay.answer(token) != reply_for(content, token) {
+      fail WrongReply { style, content, number }
+    }
+
+    if Clock.monotonic() - started > time_limit { fail TooSlow { style, content } }
   }
 
   replay.finish()
-  Console.print("{Clock.monotonic() - started}")
+  Console.print("{style}, {content}: {Clock.monotonic() - started}")
+}
+
+fn main() {
+  for style in Style.all {
+    for content in Content.all { run_shape(style, content) }
+  }
 }
