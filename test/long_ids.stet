@@ -30,12 +30,12 @@ fn token_for(style: Style, number: Int, run: Str) -> Text {
   }
 }
 
-// Each reply is about 5 KB.
-fn reply_for(content: Content, token: Str) -> Text {
+// Each reply is about 5 KB. A token's start isn't an identifier, so it stays as it was recorded.
+fn reply_for(style: Style, content: Content, number: Int, run: Str) -> Text {
   match content {
     :rows => `{"id":12345,"name":"green tea","qty":2},`.repeat(125)
-    :starts => "{token.percent_encode().first_bytes(9)} ".repeat(500)
-    :tokens => "?after={token.percent_encode()} ".repeat(5)
+    :starts => "{token_for(style, number, "old").percent_encode().first_bytes(9)} ".repeat(500)
+    :tokens => "?after={token_for(style, number, run).percent_encode()} ".repeat(5)
   }
 }
 
@@ -43,14 +43,12 @@ fn run_shape(style: Style, content: Content) {
   started = Clock.monotonic()
   var recording = Recording<Text, Text>.new()
   for number in 0..entry_count {
-    token = token_for(style, number, "old")
-    recording.add(token, reply_for(content, token))
+    recording.add(token_for(style, number, "old"), reply_for(style, content, number, "old"))
   }
 
   var replay = Replay.new(recording, token_fields, conversation, swap_ids)
   for number in 0..entry_count {
-    token = token_for(style, number, "new")
-    if replay.answer(token) != reply_for(content, token) {
+    if replay.answer(token_for(style, number, "new")) != reply_for(style, content, number, "new") {
       fail WrongReply { style, content, number }
     }
 
