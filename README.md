@@ -112,6 +112,10 @@ conversation key is compared with the sessions that open with the same exact fie
 so it's slow if thousands of those can't take it because of their identifiers. That counts sessions
 that are already open, if an earlier one isn't yet. A paired key needs no such search.
 
+Searching 1,000 replies of 5 KB takes under a second, whatever the identifiers' lengths. From each
+place where one could start, a search reads on for as long as the text agrees with one. So it's slow
+if that goes on for hundreds of bytes almost everywhere, as when both are long runs of `-`.
+
 ## Saying what an identifier will be
 A replay learns a fresh identifier when a request brings it. If your test knows it sooner, call
 `pair` with the recorded identifier, the fresh one and any kind:

@@ -1,41 +1,32 @@
 // Finds a recording's identifiers inside a longer text, such as a URL or a body.
 
 import ./fields { Id }
+import ./prefix_tree { PrefixTree }
 
 // Both maps are by kind. `encoded` has the percent-encoded spelling of each identifier that needs
 // one.
-pub type IdSearch { plain: Map<Text, Words>, encoded: Map<Text, Words> }
-
-// The spellings of one kind. They're usually all of one or two sizes, so a search looks up just
-// those at each place.
-type Words { texts: Set<Text> = Set(), sizes_descending: List<Size> = [] }
+pub type IdSearch { known: Set<Id>, plain: Map<Text, PrefixTree>, encoded: Map<Text, PrefixTree> }
 
 pub fn IdSearch.new(ids: [Id]) -> IdSearch {
   claim every id: Id { result.has(id) == (not id.text.is_empty() and ids.has(id)) }
 
-  var plain = Map<Text, Words>(), encoded = Map<Text, Words>()
+  var known = Set<Id>(), plain = Map<Text, PrefixTree>(), encoded = Map<Text, PrefixTree>()
   for id in ids {
     if id.text.is_empty() { continue }  // It would be found everywhere.
 
-    plain.get_or_insert(id.kind, Words {}).add(id.text)
+    known.add(id)
+    plain.get_or_insert_by(id.kind, PrefixTree.new).add(id.text)
     spelling = id.text.percent_encode()
-    if spelling != id.text { encoded.get_or_insert(id.kind, Words {}).add(spelling) }
+    if spelling != id.text {
+      encoded.get_or_insert_by(id.kind, PrefixTree.new).add(spelling)
+    }
   }
 
-  IdSearch { plain, encoded }
-}
-
-fn Words.add(edit self, text: Str) {
-  @texts.add(text)
-  if not @sizes_descending.has(text.size) {
-    @sizes_descending.insert(@sizes_descending.count(size => size > text.size), text.size)
-  }
+  IdSearch { known, plain, encoded }
 }
 
 // Whether this is one of the recording's identifiers. An encoded spelling of one isn't.
-pub fn IdSearch.has(self, id: Id) -> Bool {
-  @plain.get(id.kind) is some(words) and words.texts.has(id.text)
-}
+pub fn IdSearch.has(self, id: Id) -> Bool { @known.has(id) }
 
 // Returns the text with each identifier of these kinds replaced, and encoded if it was found that
 // way. If one is of several kinds, the first kind that changes it wins.
@@ -73,7 +64,8 @@ fn IdSearch.ids_for(self, word: Str, kinds: [Text]) -> List<Id> {
 
 fn IdSearch.ids_with_text(self, text: Str, kinds: [Text]) -> List<Id> {
   kinds.filter_map(kind => {
-    if @plain.get(kind) is some(words) and words.texts.has(text) { Id { text, kind } } else { none }
+    id = Id { text, kind }
+    if @has(id) { id } else { none }
   })
 }
 
@@ -85,7 +77,7 @@ fn IdSearch.find_all(self, text: Str, kinds: [Text]) -> List<(Size, Size)> {
     splits_no_escape(text, span.0) and splits_no_escape(text, span.1)
   }
 
-  var wanted: List<read Words> = kinds.filter_map(kind => @plain.get(kind))
+  var wanted: List<read PrefixTree> = kinds.filter_map(kind => @plain.get(kind))
   if text.has('%') { wanted.append(kinds.filter_map(kind => @encoded.get(kind))) }
 
   var found = List<(Size, Size)>(), end: Size = 0
@@ -95,7 +87,7 @@ fn IdSearch.find_all(self, text: Str, kinds: [Text]) -> List<(Size, Size)> {
     for words in wanted {
       invariant splits_no_escape(text, end)
 
-      if words.longest_at(text, at) is some(word) { end = max(end, at + word.size) }
+      if longest_at(words, text, at) is some(size) { end = max(end, at + size) }
     }
 
     if end > at { found.push((at, end)) }
@@ -104,15 +96,11 @@ fn IdSearch.find_all(self, text: Str, kinds: [Text]) -> List<(Size, Size)> {
   found
 }
 
-fn Words.longest_at(self, text: Str, start: Size) -> Str? {
-  claim if result is some(word) { splits_no_escape(text, start + word.size) }
+// Returns the size of the longest word that's at `start`, and ends where an identifier can.
+fn longest_at(words: PrefixTree, text: Str, start: Size) -> Size? {
+  claim if result is some(size) { splits_no_escape(text, start + size) }
 
-  for size in @sizes_descending {
-    candidate = text.slice(start, start + size) else continue
-    if can_end_at(text, start + size) and @texts.has(candidate) { return candidate }
-  }
-
-  none
+  words.prefix_sizes(text.bytes[start..]).last_where(size => can_end_at(text, start + size))
 }
 
 fn can_start_at(text: Str, at: Size) -> Bool {
