@@ -65,3 +65,22 @@ test "a request is only compared with openings that differ from it in nothing bu
       == positions.filter(at => recorded[at] == choices).reversed()
   }
 }
+
+type Item = tea | jam
+type User = ann | bo | cy
+
+test "knowing an identifier never brings in openings with other exact fields" (
+  recorded: List<(Item, User)>,
+  asked: (Item, User),
+) {
+  script = Script.new(List.filled_by(recorded.size, at => Step {
+    request: opening(id("{at}"), recorded[at].0.name, recorded[at].1.name),
+    is_repeatable: false,
+  }))
+
+  openings = Openings.new(script)
+  var ids = IdMap.new()
+  ids.add(Id { text: asked.1.name }, Id { text: "fresh" })
+  positions = openings.positions(openings.best_clue(opening(id("new"), asked.0.name, "fresh"), ids))
+  expect positions.all(at => recorded[at].0 == asked.0)
+}

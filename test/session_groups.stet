@@ -9,45 +9,72 @@ const time_limit = 10s
 
 type Group = buy | browse
 
-data Call { session: Text, action: Text, shop: Text }
-data TooSlow { first: Group }
-data WrongReply { group: Group, number: Int }
+// The groups differ in an exact action, or in a user who's known. Or the buyers share a known user,
+// and each of the others brings a new one.
+type Contrast = action | known_user | new_users
 
-fn call_fields(call: Call) -> List<Field> {
-  [field("action", exact(call.action)), field("shop", id(call.shop))]
-}
+// The recording has one group after the other, or has them take turns.
+type Layout = grouped | alternating
 
+data Shape { contrast: Contrast, layout: Layout, order: List<Group> }
+data Call { session: Text, shop: Text, detail: Field }
+data TooSlow { shape: Shape }
+data WrongReply { shape: Shape, group: Group, number: Int }
+
+fn call_fields(call: Call) -> List<Field> { [call.detail, field("shop", id(call.shop))] }
 fn conversation(call: Call) -> Value { id(call.session) }
-fn swap_ids(edit _reply: Int, edit _ids: IdSwap) {}
+fn swap_ids(edit _reply: (Group, Int), edit _ids: IdSwap) {}
 
 // `run` is part of each identifier, so that the recording and the replay have different ones.
-fn call_for(group: Group, number: Int, run: Str) -> Call {
-  Call { session: "{run}-{group}-{number}", action: group.name, shop: "{run}-shop-{number % 3}" }
-}
-
-fn run_groups(groups: [Group]) {
-  started = Clock.monotonic()
-  var recording = Recording<Call, Int>.new()
-  for group in Group.all {
-    for number in 0..group_size { recording.add(call_for(group, number, "old"), number) }
+fn call_for(contrast: Contrast, group: Group, number: Int, run: Str) -> Call {
+  detail = match contrast {
+    :action => field("action", exact(group.name))
+    :new_users if group is :browse => field("user", id("{run}-guest-{number}"))
+    :known_user | :new_users => field("user", id("{run}-{group}"))
   }
 
-  var replay = Replay.new(recording, call_fields, conversation, swap_ids)
-  for group in groups {
+  Call { session: "{run}-{group}-{number}", shop: "{run}-shop-{number % 3}", detail }
+}
+
+fn recording_for(shape: Shape) -> Recording<Call, (Group, Int)> {
+  var recording = Recording<Call, (Group, Int)>.new()
+  for at in 0..2 * group_size {
+    (group, number) = match shape.layout {
+      :grouped => (Group.all[at / group_size], at % group_size)
+      :alternating => (Group.all[at % 2], at / 2)
+    }
+
+    recording.add(call_for(shape.contrast, group, number, "old"), (group, number))
+  }
+
+  recording
+}
+
+fn run_shape(shape: Shape) {
+  started = Clock.monotonic()
+  var replay = Replay.new(recording_for(shape), call_fields, conversation, swap_ids)
+  if shape.contrast is not :action { replay.pair("old-buy", "new-buy") }
+  if shape.contrast is :known_user { replay.pair("old-browse", "new-browse") }
+
+  for group in shape.order {
     for number in 0..group_size {
-      if replay.answer(call_for(group, number, "new")) != number {
-        fail WrongReply { group, number }
+      if replay.answer(call_for(shape.contrast, group, number, "new")) != (group, number) {
+        fail WrongReply { shape, group, number }
       }
 
-      if Clock.monotonic() - started > time_limit { fail TooSlow { first: groups[0] } }
+      if Clock.monotonic() - started > time_limit { fail TooSlow { shape } }
     }
   }
 
   replay.finish()
-  Console.print("{groups[0]} first: {Clock.monotonic() - started}")
+  Console.print("{shape}: {Clock.monotonic() - started}")
 }
 
 fn main() {
-  run_groups([:buy, :browse])
-  run_groups([:browse, :buy])
+  for contrast in Contrast.all {
+    for layout in Layout.all {
+      run_shape(Shape { contrast, layout, order: [:buy, :browse] })
+      run_shape(Shape { contrast, layout, order: [:browse, :buy] })
+    }
+  }
 }
