@@ -107,10 +107,12 @@ recording yourself. It holds whatever you add, so take passwords and tokens out 
 share a replay through a `shared type`, as in tests/tasks.tests.
 
 Loading and replaying 100,000 small entries takes a second or two. A miss compares the request with
-every entry, which at that size takes about 0.2 s, or 8 s if the request holds a megabyte. A new
-conversation key is compared with the sessions that open with the same exact fields, earliest first,
-so it's slow if thousands of those can't take it because of their identifiers. That counts sessions
-that are already open, if an earlier one isn't yet. A paired key needs no such search.
+every entry, which at that size takes about 0.2 s, or 8 s if the request holds a megabyte.
+
+A new conversation key is only compared with sessions that open with the same exact fields, earliest
+first. Groups of sessions are as fast in any order, if those fields or one known identifier tell them
+apart. It's slow if thousands of earlier sessions can't take the key for some other reason, as when
+it takes both a tenant's identifier and a shop's to tell a group. A paired key needs no such search.
 
 Searching 1,000 replies of 5 KB takes under a second, whatever the identifiers' lengths. From each
 place where one could start, a search reads on for as long as the text agrees with one. So it's slow

@@ -6,8 +6,9 @@ import ./id_map { IdMap }
 import ./outlines { Outlines }
 import ./script { Script, Step }
 
-// What's known about the recorded request that's being looked for.
-pub type Clue = outline(i128) | has(Place, Value)
+// What one of a request's identifiers tells of the recorded request that's being looked for: its
+// outline, and what it has in that place. None stands for any identifier that's unclaimed.
+pub data Clue { outline: i128, place: Place, recorded: Value? }
 
 // The first steps of the conversations whose keys are identifiers, listed under each clue that they
 // fit. The earliest is last, so that it's cheap to drop.
@@ -16,7 +17,7 @@ pub type Openings { pub readonly outlines: Outlines, by_clue: Map<Clue, List<Siz
 pub fn Openings.new(script: Script) -> Openings {
   claim result.is_tidy(script)
   claim every at in 0..script.steps.size {
-    if is_opening(script, at) { result.lists(at, script.steps[at].request) }
+    if is_opening(script, at) { result.lists(at, script.steps[at].request, IdMap.new()) }
   }
 
   requests: List<read Summary> = script.first.filter_map((key, at) => if key.as_id() is not none {
@@ -29,7 +30,9 @@ pub fn Openings.new(script: Script) -> Openings {
   for at, step in reverse script.steps {
     invariant openings.is_tidy(script) and openings.starts_from(at)
     invariant every later in at..script.steps.size {
-      if is_opening(script, later) { openings.lists(later, script.steps[later].request) }
+      if is_opening(script, later) {
+        openings.lists(later, script.steps[later].request, IdMap.new())
+      }
     }
 
     key = step.request.conversation
@@ -40,14 +43,22 @@ pub fn Openings.new(script: Script) -> Openings {
 }
 
 fn Openings.add(edit self, at: Size, request: Summary) {
-  claim @lists(at, request) and @has_all(old self)
+  claim @lists(at, request, IdMap.new()) and @has_all(old self)
   claim @stays_tidy(old self, at)
 
-  @add_under(@outline_clue(request), at)
+  outline = @outlines.number(request)
   for place, value in request.values {
-    invariant @stays_tidy(old self, at)
+    invariant @stays_tidy(old self, at) and @has_all(old self)
+    invariant every clue: Clue {
+      if fits(request, clue, @outlines, IdMap.new()) and not _rest.has(clue.place) {
+        @positions(clue).has(at)
+      }
+    }
 
-    if value.as_id() is not none { @add_under(:has(place, value), at) }
+    if value.as_id() is none { continue }  // The outline covers it.
+
+    @add_under(Clue { outline, place, recorded: value }, at)
+    @add_under(Clue { outline, place, recorded: none }, at)
   }
 }
 
@@ -63,25 +74,47 @@ pub fn Openings.positions(self, clue: Clue) -> [Size] {
   if @by_clue.get(clue) is some(positions) { positions } else { [] }
 }
 
-pub fn Openings.outline_clue(self, request: Summary) -> Clue { :outline(@outlines.number(request)) }
-
-// Returns the clue from this request that leaves the fewest positions.
-pub fn Openings.best_clue(self, request: Summary, ids: IdMap) -> Clue {
-  claim result == @outline_clue(request)
-    or (result is :has(place, recorded)
-      and request.values.get(place) is some(value)
+// Returns a clue for each of the request's identifiers, including its key.
+pub fn Openings.clues(self, request: Summary, ids: IdMap) -> List<Clue> {
+  claim every clue in result {
+    clue.outline == @outlines.number(request)
+      and request.values.get(clue.place) is some(value)
       and value.as_id() is not none
-      and ids.recorded_value(value) == recorded)
-
-  var best = @outline_clue(request)
-  for place, value in request.values {
-    if value.as_id() is none { continue }  // The outline covers it.
-
-    clue = Clue.has(place, ids.recorded_value(value) else continue)
-    if @positions(clue).size < @positions(best).size { best = clue }
+      and clue.recorded == ids.recorded_value(value)
   }
 
-  best
+  outline = @outlines.number(request)
+  request.values.filter_map((place, value) => if value.as_id() is not none {
+    Clue { outline, place, recorded: ids.recorded_value(value) }
+  } else {
+    none
+  })
+}
+
+// Returns the positions that may fit all the clues, from the latest to the earliest. They're those
+// of the shortest list, without any that come before the start of another.
+pub fn Openings.candidates(self, clues: [Clue]) -> [Size] {
+  require not clues.is_empty()
+
+  claim every script: Script {
+    if @is_tidy(script) {
+      is_in_order(result, script) and every at: Size {
+        if (every clue in clues { @positions(clue).has(at) }) { result.has(at) }
+      }
+    }
+  }
+
+  var shortest = @positions(clues[0]), start: Size = 0
+  for clue in clues {
+    invariant any each in clues { shortest == @positions(each) }
+    invariant start == 0 or any each in clues { @positions(each).last() == start }
+
+    positions = @positions(clue)
+    start = max(start, positions.last() else return [])
+    if positions.size < shortest.size { shortest = positions }
+  }
+
+  shortest[..shortest.partition_point(at => at >= start)]
 }
 
 // Forgets the earliest positions for as long as they're claimed, so that a long run of sessions
@@ -92,23 +125,28 @@ pub fn Openings.drop_claimed(edit self, clue: Clue, steps: [Step], ids: IdMap) {
     if (old self).is_tidy(script) { @is_tidy(script) }
   }
 
-  claim every other: Clue {
-    every at in 0..steps.size {
-      if is_unclaimed(steps[at].request.conversation, ids) and (old self).positions(other).has(at) {
-        @positions(other).has(at)
-      }
+  claim every at in 0..steps.size {
+    request = steps[at].request
+    if is_unclaimed(request.conversation, ids) and (old self).lists(at, request, ids) {
+      @lists(at, request, ids)
     }
   }
 
   edit positions = @by_clue.get(clue) else return
-  while positions.last() is some(at) and not is_unclaimed(steps[at].request.conversation, ids) {
+  while positions.last() is some(at) and is_claimed(steps[at].request, clue, ids) {
     _ = positions.pop()
   }
 }
 
-// Whether a recorded key is an identifier that has no fresh one yet.
-pub fn is_unclaimed(key: Value, ids: IdMap) -> Bool {
-  key.as_id() is some(id) and not ids.fresh_for.has(id)
+// Whether an opening has lost its key, or the unclaimed identifier that the clue asks for.
+fn is_claimed(opening: Summary, clue: Clue, ids: IdMap) -> Bool {
+  not is_unclaimed(opening.conversation, ids)
+    or (clue.recorded is none and not is_unclaimed(opening.values[clue.place], ids))
+}
+
+// Whether a recorded value is an identifier that has no fresh one yet.
+pub fn is_unclaimed(value: Value, ids: IdMap) -> Bool {
+  value.as_id() is some(id) and not ids.fresh_for.has(id)
 }
 
 pub spec fn is_opening(script: Script, at: Size) -> Bool {
@@ -118,18 +156,27 @@ pub spec fn is_opening(script: Script, at: Size) -> Bool {
 }
 
 // Whether a position is listed under every clue that its request fits.
-pub spec fn Openings.lists(self, at: Size, request: Summary) -> Bool {
-  @positions(@outline_clue(request)).has(at) and every place, value in request.values {
-    value.as_id() is none or @positions(:has(place, value)).has(at)
+pub spec fn Openings.lists(self, at: Size, request: Summary, ids: IdMap) -> Bool {
+  every clue: Clue {
+    if fits(request, clue, @outlines, ids) { @positions(clue).has(at) }
   }
 }
 
-// Whether each list holds nothing but openings, from the latest to the earliest.
+spec fn fits(request: Summary, clue: Clue, outlines: Outlines, ids: IdMap) -> Bool {
+  clue.outline == outlines.number(request)
+    and request.values.get(clue.place) is some(value)
+    and value.as_id() is not none
+    and if clue.recorded is some(recorded) { value == recorded } else { is_unclaimed(value, ids) }
+}
+
 pub spec fn Openings.is_tidy(self, script: Script) -> Bool {
-  every clue: Clue {
-    every i, at in @positions(clue) {
-      is_opening(script, at) and every later in @positions(clue)[..i] { later >= at }
-    }
+  every clue: Clue { is_in_order(@positions(clue), script) }
+}
+
+// Whether a list holds nothing but openings, from the latest to the earliest.
+spec fn is_in_order(positions: [Size], script: Script) -> Bool {
+  every i, at in positions {
+    is_opening(script, at) and every later in positions[..i] { later >= at }
   }
 }
 

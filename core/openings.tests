@@ -16,14 +16,19 @@ fn sample_script() -> Script {
   Script.new(requests.map(request => Step { request, is_repeatable: false }))
 }
 
+fn Openings.candidates_for(self, request: Summary, ids: IdMap) -> List<Size> {
+  clues = @clues(request, ids)
+  @candidates(clues)
+}
+
 test "a request is narrowed down by its rarest value that's known" {
   openings = Openings.new(sample_script())
   var ids = IdMap.new()
   ids.add(Id { text: "u2" }, Id { text: "v2" })
-  expect openings.positions(openings.best_clue(opening(id("x"), "tea", "v9"), ids)) == [3, 0]
-  expect openings.positions(openings.best_clue(opening(id("x"), "tea", "v2"), ids)) == [3]
-  expect openings.positions(openings.best_clue(opening(id("x"), "egg", "v2"), ids)).is_empty()
-  expect openings.positions(openings.best_clue(summarize(id("x"), []), ids)).is_empty()
+  expect openings.candidates_for(opening(id("x"), "tea", "v9"), ids) == [3, 0]
+  expect openings.candidates_for(opening(id("x"), "tea", "v2"), ids) == [3]
+  expect openings.candidates_for(opening(id("x"), "egg", "v2"), ids).is_empty()
+  expect openings.candidates_for(summarize(id("x"), []), ids).is_empty()
 }
 
 test "only claimed conversations are dropped" {
@@ -33,9 +38,24 @@ test "only claimed conversations are dropped" {
   var openings = Openings.new(script), ids = IdMap.new()
   ids.add(Id { text: "a" }, Id { text: "x" })
   ids.add(Id { text: "c" }, Id { text: "y" })
-  clue = openings.outline_clue(opening(id("z"), "tea", "u1"))
+  clue = openings.clues(opening(id("z"), "tea", "u1"), ids)[0]
   openings.drop_claimed(clue, script.steps, ids)
   expect openings.positions(clue) == [4, 3]
+}
+
+test "the openings before any clue's earliest are skipped" {
+  users = ["u1", "u1", "u2", "u2", "u1"]
+  script = Script.new(List.filled_by(users.size, at => Step {
+    request: opening(id("{at}"), "tea", users[at]),
+    is_repeatable: false,
+  }))
+
+  var openings = Openings.new(script), ids = IdMap.new()
+  ids.add(Id { text: "u1" }, Id { text: "v1" })
+  clues = openings.clues(opening(id("x"), "tea", "v9"), ids)
+  for clue in clues { openings.drop_claimed(clue, script.steps, ids) }
+  expect openings.candidates(clues) == [4, 3, 2]
+  expect openings.candidates_for(opening(id("x"), "tea", "v1"), ids) == [4, 1, 0]
 }
 
 type Choice = tea | jam | user | order
@@ -61,7 +81,7 @@ test "a request is only compared with openings that differ from it in nothing bu
 
   openings = Openings.new(script)
   for choices in recorded + [asked] {
-    expect openings.positions(openings.best_clue(opening_with("new", choices), IdMap.new()))
+    expect openings.candidates_for(opening_with("new", choices), IdMap.new())
       == positions.filter(at => recorded[at] == choices).reversed()
   }
 }
@@ -81,6 +101,6 @@ test "knowing an identifier never brings in openings with other exact fields" (
   openings = Openings.new(script)
   var ids = IdMap.new()
   ids.add(Id { text: asked.1.name }, Id { text: "fresh" })
-  positions = openings.positions(openings.best_clue(opening(id("new"), asked.0.name, "fresh"), ids))
+  positions = openings.candidates_for(opening(id("new"), asked.0.name, "fresh"), ids)
   expect positions.all(at => recorded[at].0 == asked.0)
 }

@@ -18,7 +18,7 @@ pub type Player { pub readonly script: Script, pub readonly ids: IdMap, openings
 
   claim every at in 0..@script.steps.size {
     if is_opening(@script, at) and is_unclaimed(@script.steps[at].request.conversation, @ids) {
-      @openings.lists(at, @script.steps[at].request)
+      @openings.lists(at, @script.steps[at].request, @ids)
     }
   }
 
@@ -141,14 +141,14 @@ fn Player.find_opening(edit self, request: Summary) -> Match? {
     }
   }
 
-  clue = @openings.best_clue(request, @ids)
-  @openings.drop_claimed(clue, @script.steps, @ids)
+  clues = @openings.clues(request, @ids)
+  for clue in clues { @openings.drop_claimed(clue, @script.steps, @ids) }
 
-  // A step that could answer is an unclaimed opening, and the clue doesn't rule it out.
+  // A step that could answer is an unclaimed opening, and no clue rules it out.
   prove every at in 0..@script.steps.size {
     if @script.is_ready(at) and can_answer(@script.steps[at], request, @ids) {
       is_unclaimed(@script.steps[at].request.conversation, @ids)
-        and @openings.positions(clue).has(at)
+        and every clue in clues { @openings.positions(clue).has(at) }
     }
   } by {
     if @script.is_ready(at) and can_answer(@script.steps[at], request, @ids) {
@@ -159,7 +159,7 @@ fn Player.find_opening(edit self, request: Summary) -> Match? {
     }
   }
 
-  positions = @openings.positions(clue)
+  positions = @openings.candidates(clues)
   for done, at in reverse positions {
     invariant every tried in positions[done..] {
       not (@script.is_ready(tried) and can_answer(@script.steps[tried], request, @ids))
