@@ -107,7 +107,8 @@ recording yourself. It holds whatever you add, so take passwords and tokens out 
 share a replay through a `shared type`, as in tests/tasks.tests.
 
 Loading and replaying 100,000 small entries takes a second or two. A miss compares the request with
-every entry, which at that size takes about 0.2 s, or 8 s if the request holds a megabyte.
+every entry, which at that size takes about 0.2 s, or 8 s if the request holds a megabyte. A
+repeated poll takes no longer for having a large request after it.
 
 A new conversation key is only compared with sessions that open with the same exact fields, earliest
 first. Groups of sessions are as fast in any order, if those fields or one known identifier tell them

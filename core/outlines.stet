@@ -52,3 +52,9 @@ pub proof fn numbers_agree(outlines: Outlines, one: Summary, other: Summary) {
   )
   permutation_sum(one.values.keys(), other.values.keys(), place => outlines.code_at(place, other))
 }
+
+pub proof fn sizes_agree(one: Summary, other: Summary) {
+  require is_same_outline(one, other)
+
+  claim one.values.size == other.values.size
+}

@@ -7,7 +7,7 @@ import ./comparison {
 import ./fields { Id, Place, Summary, Value }
 import ./id_map { IdMap }
 import ./openings { Openings, is_opening, is_unclaimed }
-import ./outlines { is_same_outline, numbers_agree }
+import ./outlines { is_same_outline, numbers_agree, sizes_agree }
 import ./script { Script, Step, is_in }
 
 pub type Player { pub readonly script: Script, pub readonly ids: IdMap, openings: Openings }
@@ -178,8 +178,25 @@ fn Player.try_step(self, position: Size, request: Summary) -> Match? {
   claim if result is some(found) { @is_match(found, request) and found.position == position }
   claim if can_answer(@script.steps[position], request, @ids) { result is not none }
 
+  if not may_answer(@script.steps[position], request, @ids) { return none }
+
   Comparison { differences, pairs } = @compare_with(position, request)
   if differences.is_empty() { Match { position, pairs } } else { none }
+}
+
+// Rules out most steps, in a time that only depends on the request's size. A full comparison copies
+// every difference, which each repeat of a small poll would do to a large step that comes next.
+fn may_answer(step: Step, request: Summary, known: IdMap) -> Bool {
+  claim if can_answer(step, request, known) { result } by {
+    known_values_agree(step, request, known)
+    sizes_agree(step.request, request)
+  }
+
+  step.request.values.size == request.values.size and request.values.all((place, value) => {
+    recorded = step.request.values.get(place) else return false
+    expected = known.recorded_value(value) else return true
+    recorded == expected
+  })
 }
 
 // Whether the step at `position` could answer the request, and `after` differs from `before` by
