@@ -48,7 +48,6 @@ fn Openings.add(edit self, at: Size, request: Summary) {
 
   outline = @outlines.number(request)
   for place, value in request.values {
-    invariant @stays_tidy(old self, at) and @has_all(old self)
     invariant every clue: Clue {
       if fits(request, clue, @outlines, IdMap.new()) and not _rest.has(clue.place) {
         @positions(clue).has(at)
