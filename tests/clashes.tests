@@ -1,7 +1,7 @@
 // Checks the miss for a request whose entry has a reply that would clash.
 
 import cassette { IdSwap, Replay, Standing, Value, exact }
-import ./replays { listed, order, replay_of }
+import ./helpers { listed, order, replay_of }
 
 fn swap_order(edit reply: Text, edit ids: IdSwap) { reply = ids.fresh(reply, "order") }
 

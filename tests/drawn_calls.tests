@@ -2,7 +2,7 @@
 // The model shares the actions with it, and none of the package's code.
 
 import cassette { IdSwap, Value, id }
-import ./replays { replay_of, unless_panics }
+import ./helpers { replay_of, unless_panics }
 
 type Number = one | two | three
 type Kind = order | user

@@ -4,7 +4,7 @@
 import cassette { IdSwap, Value, id }
 import json
 import ./json_samples { Kind, Leaf, Pointer, Tree, fits, short_pointers, spelled }
-import ./replays { can_be_fresh_after, replay_of }
+import ./helpers { can_be_fresh_after, replay_of }
 
 type Kinds = List<Kind> where it.size <= 2
 data Rules { ids: Pointers, search: List<(Pointer, Kinds)> }

@@ -3,7 +3,7 @@
 
 import cassette { Field, json_fields }
 import ./json_samples { Kind, Leaf, Pointer, Tree, Word, fits, short_pointers, spelled }
-import ./replays { matches }
+import ./helpers { matches }
 
 data Rules { ids: List<(Pointer, Kind)>, leave_out: Pointers }
 type Pointers = List<Pointer> where it.size <= 2

@@ -2,7 +2,7 @@
 // The model never reads a URL's text, and shares none of the package's code.
 
 import cassette { Field, url_fields }
-import ./replays { matches }
+import ./helpers { matches }
 
 table Word | text: Str | in_path: Str | in_query: Str | escaped: Str {
   empty    | ""        | ""           | ""            | ""

@@ -1,7 +1,7 @@
 // Checks identifiers that a reply's text has percent-encoded.
 
 import cassette { IdSwap, Value, id }
-import ./replays { can_be_fresh_after, replay_of }
+import ./helpers { can_be_fresh_after, replay_of }
 
 fn swap_text(edit text: Text, edit ids: IdSwap) { text = ids.fresh_within(text) }
 

@@ -2,7 +2,7 @@
 
 import cassette { IdSwap, Value }
 import json
-import ./replays { order, replay_of }
+import ./helpers { order, replay_of }
 
 // A reply is searched as it is, or as a JSON string.
 type Format = plain | in_json

@@ -1,7 +1,7 @@
 // Follows identifiers into a reply's JSON body.
 
 import cassette { IdSwap, Miss, Value }
-import ./replays { order, panic_of, replay_of, unless_panics, user }
+import ./helpers { order, panic_of, replay_of, unless_panics, user }
 
 fn swap_order(edit body: Text, edit ids: IdSwap) {
   body = ids.fresh_json(body, ids: [("/order", "order")], search: [("/self", ["order"])])

@@ -1,7 +1,7 @@
 // Matches requests by their JSON bodies.
 
 import cassette { Field, json_fields, url_fields }
-import ./replays { differences, listed, matches, panic_of, replay_of_fields }
+import ./helpers { differences, listed, matches, panic_of, replay_of_fields }
 
 fn plain(body: Str) -> List<Field> { json_fields("body", body) }
 

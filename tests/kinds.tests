@@ -1,7 +1,7 @@
 // Follows identifiers of different kinds from a request through to its reply.
 
 import cassette { Field, IdSwap, Miss, Recording, Replay, Value, exact, field, id }
-import ./replays { unless_panics }
+import ./helpers { unless_panics }
 
 data Ids { user: Text, order: Text }
 

@@ -4,7 +4,7 @@ import cassette {
   Field, IdSwap, Miss, PairError, Recording, Replay, Value, exact, field, id, json_fields,
   url_fields,
 }
-import ./replays { listed, order, replay_of, replay_of_fields }
+import ./helpers { listed, order, replay_of, replay_of_fields }
 
 data Call { key: Value, items: List<Value> }
 

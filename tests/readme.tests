@@ -3,7 +3,7 @@
 import cassette {
   Field, IdSwap, Miss, Recording, Replay, Value, exact, field, json_fields, url_fields,
 }
-import ./replays { listed }
+import ./helpers { listed }
 
 data Request { method: Text, url: Text, body: Text }
 

@@ -2,7 +2,7 @@
 // identifier changes.
 
 import cassette { IdSwap, Replay, Value }
-import ./replays { order, replay_of, unless_panics, user }
+import ./helpers { order, replay_of, unless_panics, user }
 
 fn orders_and_user(orders: Str, buyer: Str) -> List<Value> {
   orders.words().map(order) + [user(buyer)]

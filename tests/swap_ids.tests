@@ -1,6 +1,6 @@
 // Tries functions for `swap_ids` that don't do in a replay just what they did in its rehearsal.
 
-import ./replays { order, replay_of, unless_panics, user }
+import ./helpers { order, replay_of, unless_panics, user }
 
 import cassette { IdSwap, Value, id }
 

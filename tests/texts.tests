@@ -2,7 +2,7 @@
 
 import cassette { IdSwap, Value, id }
 import json
-import ./replays { can_be_fresh_after, order, replay_of, user }
+import ./helpers { can_be_fresh_after, order, replay_of, user }
 
 fn swap_orders(edit text: Text, edit ids: IdSwap) { text = ids.fresh_within(text, "order") }
 

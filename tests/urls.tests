@@ -1,7 +1,7 @@
 // Matches requests by their URLs.
 
 import cassette { Field, IdSwap, url_fields }
-import ./replays { differences, matches, panic_of, replay_of_fields }
+import ./helpers { differences, matches, panic_of, replay_of_fields }
 
 fn url(text: Str) -> List<Field> {
   url_fields(
