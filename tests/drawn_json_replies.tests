@@ -4,7 +4,7 @@
 import cassette { IdSwap, Value, id }
 import json
 import ./json_samples { Kind, Leaf, Pointer, Tree, fits, short_pointers, spelled }
-import ./helpers { can_be_fresh_after, replay_of }
+import ./helpers { can_be_fresh_after, id_pair, replay_of }
 
 type Kinds = List<Kind> where it.size <= 2
 data Rules { ids: Pointers, search: List<(Pointer, Kinds)> }
@@ -122,7 +122,7 @@ test "a reply holds just the identifiers that would change it" (drawn: Tree, rul
       Run { ..recording_run, users: :half }
     }
 
-    pair = (id("1", kind.name), id("2", kind.name))
+    pair = id_pair("1", "2", kind.name)
     expect can_be_fresh_after(tree.json(true), swap_ids(_, _, rules), pair, recording_run.request())
       == (changed.model(tree, rules, true) == tree.json(true))
   }

@@ -1,50 +1,55 @@
 // Checks identifiers that a reply's text has percent-encoded.
 
-import cassette { IdSwap, Value, id }
-import ./helpers { can_be_fresh_after, replay_of }
-
-fn swap_text(edit text: Text, edit ids: IdSwap) { text = ids.fresh_within(text) }
-
-// Replays one entry, whose request has each pair's recorded identifier and is given its fresh one.
-fn swapped(text: Str, pairs: [(Str, Str)]) -> Text {
-  var replay = replay_of([(pairs.map(pair => id(pair.0)), Text(text))], swap_text)
-  replay.answer(pairs.map(pair => id(pair.1)))
+import cassette { Value, id }
+import ./helpers {
+  ValuePair, can_be_fresh_after, expect_swapped, id_pair, replay_of, replayed, swap_kinds,
 }
 
 test "an identifier is swapped both as it stands and encoded" {
-  expect swapped("ann+41@x.io /confirm?to=ann%2B41%40x.io", [("ann+41@x.io", "ann+97@x.io")])
-    == "ann+97@x.io /confirm?to=ann%2B97%40x.io"
+  expect_swapped(
+    "ann+41@x.io /confirm?to=ann%2B41%40x.io",
+    [id_pair("ann+41@x.io", "ann+97@x.io")],
+    "ann+97@x.io /confirm?to=ann%2B97%40x.io",
+  )
 }
 
 test "an identifier that went out encoded can't get a fresh one later" {
   entries: List<(List<Value>, Text)> = [([], "/u/a%2Fb"), ([id("a/b")], "")]
-  var replay = replay_of(entries, swap_text)
+  var replay = replay_of(entries, swap_kinds(_, _, [""]))
   expect replay.answer([]) == "/u/a%2Fb"
   expect replay.answer([id("c/d")]) fails cassette.Miss { .. }
   expect replay.answer([id("a/b")]) succeeds
 }
 
 test "no other spelling is found" {
-  expect swapped("a%2Fb a%2fb xa%2Fb a%252Fb", [("a/b", "c d")]) == "c%20d a%2fb xa%2Fb a%252Fb"
-  expect swapped("a+b %61%20b", [("a b", "c")]) == "a+b %61%20b"
+  expect_swapped(
+    "a%2Fb a%2fb xa%2Fb a%252Fb",
+    [id_pair("a/b", "c d")],
+    "c%20d a%2fb xa%2Fb a%252Fb",
+  )
+  expect_swapped("a+b %61%20b", [id_pair("a b", "c")], "a+b %61%20b")
 }
 
 test "an identifier as it stands wins over another that's encoded" {
   fresh = each("z", "a%2Fb")
-  expect swapped("a%2Fb", [("a/b", "c d"), ("a%2Fb", fresh)]) == fresh
+  expect_swapped("a%2Fb", [id_pair("a/b", "c d"), id_pair("a%2Fb", fresh)], fresh)
 }
 
 test "a fresh identifier goes in as it is if the recorded one needs no encoding" {
-  expect swapped("?next=%2Fk-41", [("k-41", "k/97")]) == "?next=%2Fk/97"
+  expect_swapped("?next=%2Fk-41", [id_pair("k-41", "k/97")], "?next=%2Fk/97")
 }
 
 test "an encoded identifier is found after an escape, but not after a double one" {
-  expect swapped("%2Fa%2Fb %252Fa%2Fb", [("a/b", "c/d")]) == "%2Fc%2Fd %252Fa%2Fb"
+  expect_swapped("%2Fa%2Fb %252Fa%2Fb", [id_pair("a/b", "c/d")], "%2Fc%2Fd %252Fa%2Fb")
 }
 
 test "word edges and overlaps go by the text as it's written" {
-  expect swapped("Jos%C3%A9 Jos%C3%A9e", [("José", "Zoë")]) == "Zo%C3%AB Jos%C3%A9e"
-  expect swapped("a%2Fb a%2Fc", [("a", "x"), ("b", "y"), ("a/b", "z")]) == "z x%2Fc"
+  expect_swapped("Jos%C3%A9 Jos%C3%A9e", [id_pair("José", "Zoë")], "Zo%C3%AB Jos%C3%A9e")
+  expect_swapped(
+    "a%2Fb a%2Fc",
+    [id_pair("a", "x"), id_pair("b", "y"), id_pair("a/b", "z")],
+    "z x%2Fc",
+  )
 }
 
 // The rest is a slow model, written from the rules.
@@ -63,8 +68,11 @@ fn encoded(text: Str) -> Text {
 
 test "an identifier is found encoded, whatever character it has" {
   mark = Char(u8(each(0..256)))
-  expect swapped("?to={encoded("a{mark}1")}&", [("a{mark}1", "b{mark}2")])
-    == "?to={encoded("b{mark}2")}&"
+  expect_swapped(
+    "?to={encoded("a{mark}1")}&",
+    [id_pair("a{mark}1", "b{mark}2")],
+    "?to={encoded("b{mark}2")}&",
+  )
 }
 
 // There are few pieces, so that one identifier is often another's encoding, or overlaps it.
@@ -89,7 +97,7 @@ fn Name.fresh(self) -> Text {
   if @is_changed { "<{@kind} {@recorded()}>" } else { @recorded() }
 }
 
-fn Name.pair(self) -> (Value, Value) { (id(@recorded(), @kind.name), id(@fresh(), @kind.name)) }
+fn Name.pair(self) -> ValuePair { id_pair(@recorded(), @fresh(), @kind.name) }
 
 fn Part.written(self, names: [Name]) -> Text {
   match self {
@@ -158,10 +166,6 @@ fn read_text(text: [u8], names: [Name]) -> (List<Name>, List<u8>) {
   (held, output)
 }
 
-fn swap_both(edit text: Text, edit ids: IdSwap) {
-  text = ids.fresh_within(text, "order", also: ["user"])
-}
-
 test "a text holds and swaps what a slow reading finds, plain or encoded" (
   drawn: Names,
   parts: List<Part>,
@@ -172,12 +176,12 @@ test "a text holds and swaps what a slow reading finds, plain or encoded" (
     .sorted_by(name => Int(name.kind))
   text = parts.map(part => part.written(names)).join(each("", " "))
   (held, expected) = read_text(text.bytes, names)
-  request = names.map(name => name.pair().0)
+  request = names.map(name => name.pair().recorded)
+  kinds: List<Text> = ["order", "user"]
 
-  var replay = replay_of([(request, text)], swap_both)
-  expect replay.answer(names.map(name => name.pair().1)).bytes == expected
+  expect replayed(text, names.map(name => name.pair()), swap_kinds(_, _, kinds)).bytes == expected
 
   for name in names.filter(name => name.is_changed) {
-    expect can_be_fresh_after(text, swap_both, name.pair(), request) != held.has(name)
+    expect can_be_fresh_after(text, swap_kinds(_, _, kinds), name.pair(), request) != held.has(name)
   }
 }

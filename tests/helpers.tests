@@ -1,6 +1,8 @@
-// Makes replays for other tests. A request is just a list of identifiers, or of fields.
+// Helpers that the other files here share. In their replays, a request is just a list of values, or
+// of fields.
 
 import cassette { Field, IdSwap, Miss, Recording, Replay, Value, exact, field, id }
+import json
 import runtime
 import sim
 import tasks
@@ -8,6 +10,23 @@ import tasks
 pub fn order(text: Str) -> Value { id(text, "order") }
 pub fn user(text: Str) -> Value { id(text, "user") }
 
+// An identifier as it was recorded, and as a replay brings it.
+pub data ValuePair { recorded: Value, fresh: Value }
+
+pub fn id_pair(recorded: Str, fresh: Str, kind: Str = "") -> ValuePair {
+  ValuePair { recorded: id(recorded, kind), fresh: id(fresh, kind) }
+}
+
+pub fn order_pair(recorded: Str, fresh: Str) -> ValuePair { id_pair(recorded, fresh, "order") }
+pub fn user_pair(recorded: Str, fresh: Str) -> ValuePair { id_pair(recorded, fresh, "user") }
+
+pub fn swap_orders(edit text: Text, edit ids: IdSwap) { text = ids.fresh_within(text, "order") }
+
+pub fn swap_kinds(edit text: Text, edit ids: IdSwap, kinds: List<Text>) {
+  text = ids.fresh_within(text, kinds[0], also: kinds[1..])
+}
+
+// A replay of one conversation.
 pub fn replay_of<Reply: Owned + Copy>(
   entries: [(List<Value>, Reply)],
   take swap_ids: fn(edit Reply, edit IdSwap),
@@ -15,6 +34,32 @@ pub fn replay_of<Reply: Owned + Copy>(
   var recording = Recording<List<Value>, Reply>.new()
   for (request, reply) in entries { recording.add(request, reply) }
   Replay.new(recording, id_fields, one_conversation, swap_ids)
+}
+
+// Replays one entry, whose request has each pair's recorded identifier and is sent with its fresh
+// one. Returns what became of the reply.
+pub fn replayed<Reply: Owned + Copy>(
+  reply: Reply,
+  pairs: [ValuePair],
+  take swap_ids: fn(edit Reply, edit IdSwap),
+) -> Reply {
+  var replay = replay_of([(pairs.map(pair => pair.recorded), reply)], swap_ids)
+  fresh = replay.answer(pairs.map(pair => pair.fresh))
+  expect replay.finish() succeeds
+  fresh
+}
+
+// Searches a text for the pairs' kinds, listed in either order, both as it is and as a JSON string.
+pub fn expect_swapped(text: Text, pairs: [ValuePair], expected: Str) {
+  listed = Set.of(pairs.filter_map(pair => pair.recorded.as_id()?.kind)).keys()
+  for kinds in [listed, listed.reversed()] {
+    expect replayed(text, pairs, swap_kinds(_, _, kinds)) == expected
+    expect replayed(json.quote(text), pairs, swap_in_string(_, _, kinds)) == json.quote(expected)
+  }
+}
+
+pub fn swap_in_string(edit body: Text, edit ids: IdSwap, kinds: List<Text>) {
+  body = ids.fresh_json(body, search: [("", kinds)])
 }
 
 // A replay of one conversation, whose requests are already fields.
@@ -66,13 +111,13 @@ fn one_conversation(_request: List<Value>) -> Value { exact("all") }
 pub fn can_be_fresh_after(
   text: Text,
   take swap_ids: fn(edit Text, edit IdSwap),
-  pair: (Value, Value),
+  pair: ValuePair,
   all_ids: List<Value>,
 ) -> Bool {
-  entries: List<(List<Value>, Text)> = [([], text), ([pair.0], ""), (all_ids, "")]
+  entries: List<(List<Value>, Text)> = [([], text), ([pair.recorded], ""), (all_ids, "")]
   var replay = replay_of(entries, swap_ids)
   expect replay.answer([]) == text
-  _ = replay.answer([pair.1]) catch _ { return false }
+  _ = replay.answer([pair.fresh]) catch _ { return false }
   true
 }
 

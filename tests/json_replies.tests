@@ -1,16 +1,10 @@
 // Follows identifiers into a reply's JSON body.
 
 import cassette { IdSwap, Miss, Value }
-import ./helpers { order, panic_of, replay_of, unless_panics, user }
+import ./helpers { order, order_pair, panic_of, replay_of, replayed, unless_panics, user_pair }
 
 fn swap_order(edit body: Text, edit ids: IdSwap) {
   body = ids.fresh_json(body, ids: [("/order", "order")], search: [("/self", ["order"])])
-}
-
-// Replays one entry, whose request is order 1, with another in its place.
-fn replayed(body: Str, fresh: Str) -> Text {
-  var replay = replay_of([(["1"].map(order), Text(body))], swap_order)
-  replay.answer([order(fresh)])
 }
 
 fn receipt(order: Str, link: Str) -> Text {
@@ -24,24 +18,32 @@ fn receipt(order: Str, link: Str) -> Text {
 const recorded_receipt: Text = receipt("1", `"\/orders\/1"`)
 
 test "just the values at the named paths change" {
-  expect replayed(recorded_receipt, "7") == receipt("7", `"/orders/7"`)
-  expect replayed(recorded_receipt, "007") == receipt(`"007"`, `"/orders/007"`)
-  expect replayed(recorded_receipt, `a"b`) == receipt(`"a\"b"`, `"/orders/a\"b"`)
-  expect replayed(recorded_receipt, "1") == recorded_receipt
+  expect replayed(recorded_receipt, [order_pair("1", "7")], swap_order)
+    == receipt("7", `"/orders/7"`)
+  expect replayed(recorded_receipt, [order_pair("1", "007")], swap_order)
+    == receipt(`"007"`, `"/orders/007"`)
+  expect replayed(recorded_receipt, [order_pair("1", `a"b`)], swap_order)
+    == receipt(`"a\"b"`, `"/orders/a\"b"`)
+  expect replayed(recorded_receipt, [order_pair("1", "1")], swap_order) == recorded_receipt
 }
 
 test "a number stays one just if its fresh identifier is a JSON number" {
   number = each("0", "-0", "1.0", "-2.5E+30", "123456789012345678901234567890")
-  expect replayed(`{"order":1}`, number) == "\{\"order\":{number}}"
-  expect replayed(`{"order":"1"}`, number) == "\{\"order\":\"{number}\"}"
+  expect replayed(`{"order":1}`, [order_pair("1", number)], swap_order) == "\{\"order\":{number}}"
+  expect replayed(`{"order":"1"}`, [order_pair("1", number)], swap_order)
+    == "\{\"order\":\"{number}\"}"
   for other in ["+7", " 7", "7 ", "7.", ".7", "-", "7e", "0x7", "NaN", "null", "7,8"] {
-    expect replayed(`{"order":1}`, other) == "\{\"order\":\"{other}\"}"
+    expect replayed(`{"order":1}`, [order_pair("1", other)], swap_order)
+      == "\{\"order\":\"{other}\"}"
   }
 }
 
 test "a string is decoded first, and keeps its lone surrogates" {
-  expect replayed(`{"\u006frder":"\u0031","self":"\u0031\ud83d1 \u00611"}`, "7")
-    == `{"\u006frder":"7","self":"7\ud83d7 a1"}`
+  expect replayed(
+    `{"\u006frder":"\u0031","self":"\u0031\ud83d1 \u00611"}`,
+    [order_pair("1", "7")],
+    swap_order,
+  ) == `{"\u006frder":"7","self":"7\ud83d7 a1"}`
 }
 
 test "other values at the paths stay, and so does a bad body" {
@@ -58,7 +60,7 @@ test "other values at the paths stay, and so does a bad body" {
     "\{\"order\":1,\"a\":{"[".repeat(100)}{"]".repeat(100)}}",
   )
 
-  expect replayed(body, "7") == body
+  expect replayed(body, [order_pair("1", "7")], swap_order) == body
 }
 
 fn swap_overlapping(edit body: Text, edit ids: IdSwap) {
@@ -70,8 +72,8 @@ fn swap_overlapping(edit body: Text, edit ids: IdSwap) {
 
 test "the first path that fits wins, and an identifier's goes before a search" {
   body: Text = `{"a":{"id":"1","x":"/1"},"b":{"id":"/1","x":"/1/2"}}`
-  var replay = replay_of([([order("1"), order("2"), user("1")], body)], swap_overlapping)
-  expect replay.answer([order("7"), order("8"), user("9")])
+  pairs = [order_pair("1", "7"), order_pair("2", "8"), user_pair("1", "9")]
+  expect replayed(body, pairs, swap_overlapping)
     == `{"a":{"id":"9","x":"/7"},"b":{"id":"/1","x":"/9/8"}}`
 }
 

@@ -4,13 +4,12 @@ import cassette {
   Field, IdSwap, Miss, PairError, Recording, Replay, Value, exact, field, id, json_fields,
   url_fields,
 }
-import ./helpers { listed, order, replay_of, replay_of_fields }
+import ./helpers { listed, order, replay_of, replay_of_fields, swap_orders }
 
 data Call { key: Value, items: List<Value> }
 
 fn call_fields(call: Call) -> List<Field> { call.items.map(item => field("item", item)) }
 fn call_conversation(call: Call) -> Value { call.key }
-fn swap_orders(edit reply: Text, edit ids: IdSwap) { reply = ids.fresh_within(reply, "order") }
 
 fn replay_of_calls(entries: [(Call, Str)]) -> Replay<Call, Text> {
   var recording = Recording<Call, Text>.new()

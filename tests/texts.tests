@@ -1,19 +1,15 @@
 // Checks which parts of a reply's text are taken for identifiers.
 
-import cassette { IdSwap, Value, id }
+import cassette { IdSwap, Value }
 import json
-import ./helpers { can_be_fresh_after, order, replay_of, user }
-
-fn swap_orders(edit text: Text, edit ids: IdSwap) { text = ids.fresh_within(text, "order") }
-
-fn with_fresh_order(reply: Str, recorded: Str, fresh: Str) -> Text {
-  var replay = replay_of([([order(recorded)], Text(reply))], swap_orders)
-  replay.answer([order(fresh)])
+import ./helpers {
+  ValuePair, can_be_fresh_after, expect_swapped, id_pair, order, order_pair, replay_of, replayed,
+  swap_kinds, user, user_pair,
 }
 
 test "an identifier is swapped right after an escape" {
   before = each("?next=%2Forders%2F", `"Your order:\n`, `\u003cb\u003e`)
-  expect with_fresh_order("{before}k-41", "k-41", "k-97") == "{before}k-97"
+  expect_swapped("{before}k-41", [order_pair("k-41", "k-97")], "{before}k-97")
 }
 
 type Spelling = plain | in_url | in_json
@@ -31,12 +27,8 @@ test "an identifier is swapped however the characters around it are spelled" {
   if mark is 'a'..='z' | 'A'..='Z' | '0'..='9' { return }
 
   spelling = each(Spelling.all)
-  expect with_fresh_order(spelled("see{mark}k41{mark}now", spelling), "k41", "k97")
-    == spelled("see{mark}k97{mark}now", spelling)
-}
-
-fn swap_kinds(edit text: Text, edit ids: IdSwap, kinds: List<Text>) {
-  text = ids.fresh_within(text, kinds[0], also: kinds[1..])
+  text = spelled("see{mark}k41{mark}now", spelling)
+  expect_swapped(text, [order_pair("k41", "k97")], spelled("see{mark}k97{mark}now", spelling))
 }
 
 fn both_kinds() -> List<Text> {
@@ -44,9 +36,8 @@ fn both_kinds() -> List<Text> {
 }
 
 test "an identifier isn't hidden by one that lost to another kind" {
-  entry: (List<Value>, Text) = ([order("1-2"), user("2-3"), user("3")], "1-2-3")
-  var replay = replay_of([entry], swap_kinds(_, _, both_kinds()))
-  expect replay.answer([order("4-5"), user("7-8"), user("6")]) == "4-5-6"
+  pairs = [order_pair("1-2", "4-5"), user_pair("2-3", "7-8"), user_pair("3", "6")]
+  expect_swapped("1-2-3", pairs, "4-5-6")
 }
 
 test "a user can get a fresh identifier after a reply whose order had its number" {
@@ -89,7 +80,7 @@ fn read_names(letters: [Letter], names: [Name]) -> (List<Name>, Text) {
   (held, parts.join("-"))
 }
 
-fn Name.pair(self) -> (Value, Value) { (id(@recorded(), @kind.name), id(@fresh(), @kind.name)) }
+fn Name.pair(self) -> ValuePair { id_pair(@recorded(), @fresh(), @kind.name) }
 
 test "a text holds just the identifiers that are met when it's read from the left" (
   drawn: List<Name>,
@@ -98,11 +89,10 @@ test "a text holds just the identifiers that are met when it's read from the lef
   names = Map.of(drawn, name => (name.recorded(), name)).values()
   (held, expected) = read_names(letters, names)
   text = dashed(letters)
-  request = names.map(name => id(name.recorded(), name.kind.name))
+  request = names.map(name => name.pair().recorded)
   kinds = Kind.all.map(kind => Text(kind.name))
 
-  var replay = replay_of([(request, text)], swap_kinds(_, _, kinds))
-  expect replay.answer(names.map(name => id(name.fresh(), name.kind.name))) == expected
+  expect replayed(text, names.map(name => name.pair()), swap_kinds(_, _, kinds)) == expected
 
   // If the text goes out first, all the identifiers that it doesn't hold can still be fresh.
   for name in names {
@@ -149,10 +139,9 @@ test "a reply holds just what each of its calls would find alone" (
   letters = drawn.flat_map(name => name.letters())
   readings = searches.map(kinds => read_names(letters, names.filter(name => kinds.has(name.kind))))
   text = searches.map(_ => dashed(letters)).join("\n")
-  request = names.map(name => id(name.recorded(), name.kind.name))
+  request = names.map(name => name.pair().recorded)
 
-  var replay = replay_of([(request, text)], swap_lines(_, _, searches))
-  expect replay.answer(names.map(name => id(name.fresh(), name.kind.name)))
+  expect replayed(text, names.map(name => name.pair()), swap_lines(_, _, searches))
     == readings.map(reading => reading.1).join("\n")
 
   for name in names {
