@@ -1,14 +1,15 @@
 // Draws a `swap_ids` as a list of actions on a reply's texts, and compares it with a slow model.
-// The model shares the actions with it, and none of the package's code.
+// The model shares the actions with it, and none of the package's code. same_calls.tests has lists
+// of actions that were chosen by hand.
 
-import cassette { IdSwap, Value, id }
-import ./helpers { replay_of, unless_panics }
+import cassette { IdSwap }
+import ./helpers { ValuePair, id_pair, replayed, unless_panics }
 
-type Number = one | two | three
-type Kind = order | user
-type Position = Int where 0 <= it <= 2
+pub type Number = one | two | three
+pub type Kind = order | user
+pub type Position = Int where 0 <= it <= 2
 
-type Action =
+pub type Action =
   | fresh(Position, Kind)
   | search(Position, Kind, Kind?)
   | sort
@@ -38,7 +39,7 @@ fn act(edit texts: List<Text>, actions: [Action], ask: fn(Asked) -> Text) {
   }
 }
 
-fn swap_ids(edit texts: List<Text>, edit ids: IdSwap, actions: List<Action>) {
+pub fn swap_by_actions(edit texts: List<Text>, edit ids: IdSwap, actions: List<Action>) {
   act(edit texts, actions, asked => if asked.is_search {
     ids.fresh_within(asked.text, asked.kinds[0], also: asked.kinds[1..])
   } else {
@@ -63,8 +64,10 @@ fn Run.fresh(self, word: Str, kind: Str) -> Text {
   shuffle.numbers.words().list()[Int(number)]
 }
 
-fn Run.request(self) -> List<Value> {
-  Kind.all.flat_map(kind => Number.all.map(number => id(@fresh(number.name, kind.name), kind.name)))
+fn Run.pairs(self) -> List<ValuePair> {
+  Kind.all.flat_map(kind => Number.all.map(number => {
+    id_pair(number.name, @fresh(number.name, kind.name), kind.name)
+  }))
 }
 
 // Returns the calls that the actions make in this run, and the texts that they leave.
@@ -93,10 +96,6 @@ test "there's a reply just if the calls are those made with no change, and each 
   (usual_calls, _) = recording_run.model(texts, actions)
   (calls, expected) = run.model(texts, actions)
 
-  replay = replay_of([(recording_run.request(), texts)], swap_ids(_, _, actions))
-  if calls == usual_calls {
-    expect unless_panics(replay, run.request()) == expected
-  } else {
-    expect unless_panics(replay, run.request()) is none
-  }
+  reply = unless_panics(() => replayed(texts, run.pairs(), swap_by_actions(_, _, actions)))
+  if calls == usual_calls { expect reply == expected } else { expect reply is none }
 }

@@ -121,22 +121,12 @@ pub fn can_be_fresh_after(
   true
 }
 
-// Returns the reply, or none if `answer` panics because a call differs.
-pub fn unless_panics<Request: Owned + Copy, Reply: Owned + Copy>(
-  replay: Replay<Request, Reply>,
-  request: Request,
-) -> Reply? {
+// Returns the reply, or none if `answer` panics because one of `swap_ids`'s calls differs.
+pub fn unless_panics<Reply: Owned + Copy>(call: fn() -> Reply fails Miss) -> Reply? {
   sim.allow_panics(1)
-  tasks.isolated(() => answered(replay, request)) catch tasks.StopReport(_) {
+  tasks.isolated(() => call()) catch tasks.StopReport(_) {
     expect runtime.last_stop() is some(stop)
       and stop.message.ends_with("pass each recorded text once, and sort or join afterwards")
     none
   }
-}
-
-fn answered<Request: Owned + Copy, Reply: Owned + Copy>(
-  take replay: Replay<Request, Reply>,
-  request: Request,
-) -> Reply {
-  replay.answer(request)
 }

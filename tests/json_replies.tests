@@ -100,9 +100,11 @@ fn swap_wrongly(edit body: Text, edit ids: IdSwap, mistake: Mistake) {
 }
 
 test "a call that differs from the one made with no change panics" {
-  replay = replay_of([(["1"].map(order), recorded_receipt)], swap_wrongly(_, _, each(Mistake.all)))
-  expect unless_panics(replay, [order("7")]) is none
-  expect unless_panics(replay, [order("1")]) == recorded_receipt
+  (mistake, fresh) = (each(Mistake.all), each("1", "7"))
+  reply = unless_panics(
+    () => replayed(recorded_receipt, [order_pair("1", fresh)], swap_wrongly(_, _, mistake))
+  )
+  if fresh == "1" { expect reply == recorded_receipt } else { expect reply is none }
 }
 
 fn swap_at(edit body: Text, edit ids: IdSwap, id_path: Str, search_path: Str) {

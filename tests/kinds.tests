@@ -1,7 +1,6 @@
 // Follows identifiers of different kinds from a request through to its reply.
 
 import cassette { Field, IdSwap, Miss, Recording, Replay, Value, exact, field, id }
-import ./helpers { unless_panics }
 
 data Ids { user: Text, order: Text }
 
@@ -74,15 +73,6 @@ test "a fresh order isn't taken for the recorded user that has its number" {
   expect reply == "/users/100209/orders/100207"
 }
 
-fn swap_chained(edit text: Text, edit ids: IdSwap) {
-  text = ids.fresh_within(ids.fresh_within(text, "order"), "user")
-}
-
-test "passing the result of a search for orders to a search for users panics" {
-  entry: (Ids, Text) = (ids_of("100207", "100201"), "/users/100207/orders/100201")
-  expect unless_panics(replay_of([entry], swap_chained), ids_of("100209", "100207")) is none
-}
-
 test "a recorded user isn't found inside a fresh order" {
   expect swapped(ids_of("u1", "k1"), "u1 k1", ids_of("u22", "u1-k")) == "u22 u1-k"
 }
@@ -101,19 +91,6 @@ test "each reply is searched as it was recorded, and not as another was" {
   expect replay.answer(ids_of("u2", "u1")) == "u2/u1"
 }
 
-// The rows are searched in the order of their fresh orders, which isn't the rehearsal's.
-fn swap_sorted(edit rows: List<Ids>, edit ids: IdSwap) {
-  for edit row in rows { row.order = ids.fresh(row.order, "order") }
-  rows.sort_by(row => row.order[..])
-  for edit row in rows { row.user = ids.fresh_within(row.user, "user") }
-}
-
-test "texts can't be searched in an order that depends on the fresh identifiers" {
-  rows: List<Ids> = [ids_of("/u1", "k1"), ids_of("/nobody", "k2")]
-  replay = replay_of([(ids_of("u1", "k1"), rows)], swap_sorted)
-  expect unless_panics(replay, ids_of("u2", "k3")) is none
-}
-
 test "a text that's the same for both kinds goes to the first one that changes it" {
   (fresh, expected) = each((ids_of("8", "9"), "9"), (ids_of("8", "7"), "8"))
   var replay = replay_of([(ids_of("7", "7"), Text("7"))], swap_kinds(_, _, "order", "user"))
@@ -121,27 +98,6 @@ test "a text that's the same for both kinds goes to the first one that changes i
 
   var reversed = replay_of([(ids_of("7", "7"), Text("7"))], swap_kinds(_, _, "user", "order"))
   expect reversed.answer(fresh) == "8"
-}
-
-fn swap_rebuilt(edit text: Text, edit ids: IdSwap, by_search: Bool) {
-  if text.cut(' ') is (user, some(order)) {
-    fresh_order = if by_search {
-      ids.fresh_within(order, "order")
-    } else {
-      ids.fresh(order, "order")
-    }
-
-    text = ids.fresh_within("{user} {fresh_order}", "user")
-  }
-}
-
-fn rebuilding_replay() -> Replay<Ids, Text> {
-  replay_of([(ids_of("u1", "k1"), Text("u1 k1"))], swap_rebuilt(_, _, each(false, true)))
-}
-
-test "a text that's built from swapped parts panics, unless none of them changed" {
-  expect unless_panics(rebuilding_replay(), ids_of("u2", "k1")) == "u2 k1"
-  expect unless_panics(rebuilding_replay(), ids_of("u2", each("k2", "u12", "u1", "u1-k"))) is none
 }
 
 // It does no harm to list a kind twice.
