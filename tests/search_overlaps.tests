@@ -1,34 +1,9 @@
-// Checks which parts of a reply's text are taken for identifiers.
+// Checks which identifiers a search takes where several overlap, and so which a reply holds.
 
 import cassette { IdSwap, Value }
-import json
 import ./helpers {
   ValuePair, can_be_fresh_after, expect_swapped, id_pair, order, order_pair, replay_of, replayed,
   swap_kinds, user, user_pair,
-}
-
-test "an identifier is swapped right after an escape" {
-  before = each("?next=%2Forders%2F", `"Your order:\n`, `\u003cb\u003e`)
-  expect_swapped("{before}k-41", [order_pair("k-41", "k-97")], "{before}k-97")
-}
-
-type Spelling = plain | in_url | in_json
-
-fn spelled(text: Str, spelling: Spelling) -> Text {
-  match spelling {
-    :plain => text
-    :in_url => text.percent_encode()
-    :in_json => json.quote(text)
-  }
-}
-
-test "an identifier is swapped however the characters around it are spelled" {
-  mark = Char(u8(each(0..256)))
-  if mark is 'a'..='z' | 'A'..='Z' | '0'..='9' { return }
-
-  spelling = each(Spelling.all)
-  text = spelled("see{mark}k41{mark}now", spelling)
-  expect_swapped(text, [order_pair("k41", "k97")], spelled("see{mark}k97{mark}now", spelling))
 }
 
 fn both_kinds() -> List<Text> {

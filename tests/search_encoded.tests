@@ -1,4 +1,4 @@
-// Checks identifiers that a reply's text has percent-encoded.
+// Checks which spellings of an identifier a search finds, and how it spells the fresh one.
 
 import cassette { Value, id }
 import ./helpers {
@@ -39,12 +39,7 @@ test "a fresh identifier goes in as it is if the recorded one needs no encoding"
   expect_swapped("?next=%2Fk-41", [id_pair("k-41", "k/97")], "?next=%2Fk/97")
 }
 
-test "an encoded identifier is found after an escape, but not after a double one" {
-  expect_swapped("%2Fa%2Fb %252Fa%2Fb", [id_pair("a/b", "c/d")], "%2Fc%2Fd %252Fa%2Fb")
-}
-
-test "word edges and overlaps go by the text as it's written" {
-  expect_swapped("Jos%C3%A9 Jos%C3%A9e", [id_pair("José", "Zoë")], "Zo%C3%AB Jos%C3%A9e")
+test "overlaps go by the text as it's written" {
   expect_swapped(
     "a%2Fb a%2Fc",
     [id_pair("a", "x"), id_pair("b", "y"), id_pair("a/b", "z")],

@@ -1,10 +1,44 @@
-// Checks that an identifier never starts or ends inside a percent escape.
+// Checks what may come beside an identifier for a search to find it.
 
 import cassette { Value }
 import json
 import ./helpers {
-  expect_swapped, order, order_pair, replay_of, replayed, swap_in_string, swap_orders,
+  expect_swapped, id_pair, order, order_pair, replay_of, replayed, swap_in_string, swap_orders,
 }
+
+test "an identifier is swapped right after an escape" {
+  before = each("?next=%2Forders%2F", `"Your order:\n`, `\u003cb\u003e`)
+  expect_swapped("{before}k-41", [order_pair("k-41", "k-97")], "{before}k-97")
+}
+
+type Spelling = plain | in_url | in_json
+
+fn spelled(text: Str, spelling: Spelling) -> Text {
+  match spelling {
+    :plain => text
+    :in_url => text.percent_encode()
+    :in_json => json.quote(text)
+  }
+}
+
+test "an identifier is swapped however the characters around it are spelled" {
+  mark = Char(u8(each(0..256)))
+  if mark is 'a'..='z' | 'A'..='Z' | '0'..='9' { return }
+
+  spelling = each(Spelling.all)
+  text = spelled("see{mark}k41{mark}now", spelling)
+  expect_swapped(text, [order_pair("k41", "k97")], spelled("see{mark}k97{mark}now", spelling))
+}
+
+test "an encoded identifier is found after an escape, but not after a double one" {
+  expect_swapped("%2Fa%2Fb %252Fa%2Fb", [id_pair("a/b", "c/d")], "%2Fc%2Fd %252Fa%2Fb")
+}
+
+test "word edges go by the text as it's written" {
+  expect_swapped("Jos%C3%A9 Jos%C3%A9e", [id_pair("José", "Zoë")], "Zo%C3%AB Jos%C3%A9e")
+}
+
+// An identifier never starts or ends inside a percent escape.
 
 test "an identifier doesn't start inside an escape, but may right after one" {
   expect_swapped(
