@@ -10,6 +10,16 @@ fn both_kinds() -> List<Text> {
   if each(true, false) { ["order", "user"] } else { ["user", "order"] }
 }
 
+test "an order is swapped whole, even if it holds a user's identifier" {
+  recorded = each("u1-k", "k-u1")
+  fresh = each("k2", recorded)
+  expect_swapped(
+    "u1 {recorded}",
+    [user_pair("u1", "u2"), order_pair(recorded, fresh)],
+    "u2 {fresh}",
+  )
+}
+
 test "an identifier isn't hidden by one that lost to another kind" {
   pairs = [order_pair("1-2", "4-5"), user_pair("2-3", "7-8"), user_pair("3", "6")]
   expect_swapped("1-2-3", pairs, "4-5-6")
