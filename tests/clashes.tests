@@ -39,3 +39,24 @@ test "a request that's too early is told so, and of its entry's clash" {
   expect_clash(edit replay, 2, :waiting(1))
   expect "{replay.report()}".ends_with("it's too early for that entry: entries[1] comes first")
 }
+
+fn swap_listing(edit reply: Text, edit ids: IdSwap) {
+  if reply == "listing" {
+    reply = "{ids.fresh_within("/3", "order")} {ids.fresh("4", "order")}"
+  }
+}
+
+test "of two clashes, the miss shows just the one that went through fresh" {
+  entries: List<(List<Value>, Text)> = [
+    (["1", "2"].map(order), ""),
+    ([exact("list")], "listing"),
+    (["3", "4"].map(order), ""),
+  ]
+
+  var replay = replay_of(entries, swap_listing)
+  expect replay.answer(["3", "4"].map(order)) succeeds
+  expect replay.answer([exact("list")]) fails cassette.Miss { .. }
+  expect listed(replay.report().misses[0]) == [
+    `reply: recorded order id "4", which would go out unchanged, but recorded order id "2" is order id "4" in this replay`,
+  ]
+}

@@ -1,5 +1,4 @@
-// Helpers that the other files here share. In their replays, a request is just a list of values, or
-// of fields.
+// Helpers that the other files here share. It has no tests of its own.
 
 import cassette { Field, IdSwap, Miss, Recording, Replay, Value, exact, field, id }
 import json
@@ -26,7 +25,7 @@ pub fn swap_kinds(edit text: Text, edit ids: IdSwap, kinds: List<Text>) {
   text = ids.fresh_within(text, kinds[0], also: kinds[1..])
 }
 
-// A replay of one conversation.
+// A replay of one conversation, whose requests are just lists of values.
 pub fn replay_of<Reply: Owned + Copy>(
   entries: [(List<Value>, Reply)],
   take swap_ids: fn(edit Reply, edit IdSwap),
@@ -75,6 +74,21 @@ pub fn replay_of_fields(
 fn own_fields(request: List<Field>) -> List<Field> { request }
 fn same_conversation(_request: List<Field>) -> Value { exact("all") }
 fn keep_reply(edit _reply: Text, edit _ids: IdSwap) {}
+
+pub data Call { key: Value, items: List<Value> = [] }
+
+// A replay whose requests each name their conversation.
+pub fn replay_of_calls(
+  entries: [(Call, Str)],
+  take swap_ids: fn(edit Text, edit IdSwap),
+) -> Replay<Call, Text> {
+  var recording = Recording<Call, Text>.new()
+  for (request, reply) in entries { recording.add(request, reply) }
+  Replay.new(recording, call_fields, call_conversation, swap_ids)
+}
+
+fn call_fields(call: Call) -> List<Field> { call.items.map(item => field("item", item)) }
+fn call_conversation(call: Call) -> Value { call.key }
 
 // Returns what a new replay's miss lists, which is nothing if the request is answered.
 pub fn differences(recorded: List<Field>, actual: List<Field>) -> List<Text> {

@@ -1,27 +1,15 @@
 // Tells a replay what an identifier will be, before a request brings it.
 
 import cassette {
-  Field, IdSwap, Miss, PairError, Recording, Replay, Value, exact, field, id, json_fields,
-  url_fields,
+  Field, IdSwap, Miss, PairError, Replay, Value, exact, id, json_fields, url_fields,
 }
-import ./helpers { listed, order, replay_of, replay_of_fields, swap_orders }
-
-data Call { key: Value, items: List<Value> }
-
-fn call_fields(call: Call) -> List<Field> { call.items.map(item => field("item", item)) }
-fn call_conversation(call: Call) -> Value { call.key }
-
-fn replay_of_calls(entries: [(Call, Str)]) -> Replay<Call, Text> {
-  var recording = Recording<Call, Text>.new()
-  for (request, reply) in entries { recording.add(request, reply) }
-  Replay.new(recording, call_fields, call_conversation, swap_orders)
-}
+import ./helpers { Call, listed, order, replay_of, replay_of_calls, replay_of_fields, swap_orders }
 
 fn listing() -> Call { Call { key: exact("admin"), items: [] } }
 fn ann(text: Str) -> Call { Call { key: exact("ann"), items: [order(text)] } }
 
 fn shop() -> Replay<Call, Text> {
-  replay_of_calls([(listing(), "/orders/k1"), (ann("k1"), "ok")])
+  replay_of_calls([(listing(), "/orders/k1"), (ann("k1"), "ok")], swap_orders)
 }
 
 fn failure_of(edit replay: Replay<Call, Text>, recorded: Str, fresh: Str, kind: Str = "") -> Text {
@@ -56,12 +44,15 @@ test "pairing uses no entry, and requests then have to use the fresh identifier"
 fn session(key: Str, action: Str) -> Call { Call { key: id(key), items: [exact(action)] } }
 
 test "a paired key gets its conversation, whichever session opens first" {
-  var replay = replay_of_calls([
-    (session("s1", "open"), "first"),
-    (session("s2", "open"), "second"),
-    (session("s1", "tea"), "tea"),
-    (session("s2", "jam"), "jam"),
-  ])
+  var replay = replay_of_calls(
+    [
+      (session("s1", "open"), "first"),
+      (session("s2", "open"), "second"),
+      (session("s1", "tea"), "tea"),
+      (session("s2", "jam"), "jam"),
+    ],
+    swap_orders,
+  )
 
   replay.pair("s1", "A")
   expect replay.answer(session("B", "open")) == "second"
@@ -136,7 +127,7 @@ test "an exact value can't be paired, and nor can an identifier that only a repl
 }
 
 fn two_orders() -> Replay<Call, Text> {
-  replay_of_calls([(listing(), "k1 k2"), (ann("k1"), "ok"), (ann("k2"), "ok")])
+  replay_of_calls([(listing(), "k1 k2"), (ann("k1"), "ok"), (ann("k2"), "ok")], swap_orders)
 }
 
 test "a pair can be repeated but not contradicted, whether a request or a call made it" {
