@@ -105,75 +105,6 @@ fn compare_values(
   if actual == recorded { none } else { Difference { place, recorded, actual } }
 }
 
-// A reply's identifier that has no partner yet goes out unchanged, so this pairs it with itself.
-// That's a difference if it's already the fresh one of another, as the two would look alike.
-pub fn pair_reply_ids(reply_ids: [Id], known: IdMap, edit pairs: IdMap) -> Difference? {
-  proved require known.allows_all(pairs)
-
-  claim known.allows_all(pairs) and pairs.has_all(old pairs)
-  claim if result is none {
-    every id in reply_ids { known.fresh_for.has(id) or pairs.fresh_for.has(id) }
-  }
-
-  claim every ids: IdMap {
-    if keeps_new_ids(ids, reply_ids, known, old pairs) { result is none }
-  }
-
-  claim if result is some(found) { is_reply_clash(found, reply_ids, known, pairs) }
-  claim every id, fresh in pairs.fresh_for {
-    (old pairs).has(id, fresh) or (fresh == id and reply_ids.has(id))
-  }
-
-  for done, id in reply_ids {
-    invariant known.allows_all(pairs) and pairs.has_all(old pairs)
-    invariant every other, fresh in pairs.fresh_for {
-      (old pairs).has(other, fresh) or (fresh == other and reply_ids.has(other))
-    }
-
-    invariant every other in reply_ids[..done] {
-      known.fresh_for.has(other) or pairs.fresh_for.has(other)
-    }
-
-    invariant every ids: IdMap {
-      if keeps_new_ids(ids, reply_ids, known, old pairs) { ids.has_all(pairs) }
-    }
-
-    if known.fresh_for.has(id) or pairs.fresh_for.has(id) { continue }
-
-    unchanged = Value.id(id)
-    if compare_values(:reply, unchanged, unchanged, known, edit pairs) is some(found) {
-      return found
-    }
-  }
-
-  none
-}
-
-// Whether a difference shows an identifier of the reply that has no partner, and the pair in which
-// it's already the fresh one.
-pub spec fn is_reply_clash(
-  difference: Difference,
-  reply_ids: [Id],
-  known: IdMap,
-  pairs: IdMap,
-) -> Bool {
-  difference.place is :reply
-    and difference.recorded is some(:id(id))
-    and difference.actual == difference.recorded
-    and reply_ids.has(id)
-    and not known.fresh_for.has(id)
-    and not pairs.fresh_for.has(id)
-    and is_justified(difference, known, pairs)
-}
-
-// Whether `ids` agrees with the pairs so far, and pairs the reply's other identifiers with
-// themselves.
-pub spec fn keeps_new_ids(ids: IdMap, reply_ids: [Id], known: IdMap, pairs: IdMap) -> Bool {
-  known.allows_all(ids) and ids.has_all(pairs) and every id in reply_ids {
-    ids.has(id, id) or known.fresh_for.has(id) or pairs.fresh_for.has(id)
-  }
-}
-
 // Whether `actual` is `recorded` with each identifier replaced by its fresh one.
 pub spec fn is_same_request(recorded: Summary, actual: Summary, ids: IdMap) -> Bool {
   (every place, value in recorded.values {
@@ -204,7 +135,7 @@ pub spec fn is_real(
 
 // Two identifiers of one kind, both numbers or neither, only differ if one of them has another
 // partner, which is named.
-spec fn is_justified(difference: Difference, known: IdMap, pairs: IdMap) -> Bool {
+pub spec fn is_justified(difference: Difference, known: IdMap, pairs: IdMap) -> Bool {
   if difference.recorded is some(:id(id) | :number_id(id))
       and difference.actual is some(:id(fresh) | :number_id(fresh))
       and (difference.recorded is some(:id(_))) == (difference.actual is some(:id(_)))

@@ -1,9 +1,9 @@
 // Explains why a request has no reply.
 
-import ./comparison { Difference, compare, is_same_request }
+import ./comparison { Difference, is_same_request }
 import ./fields { Summary }
 import ./id_map { IdMap }
-import ./player { Player, is_refusal }
+import ./player { Player, Trial, is_refusal }
 import ./script { Script, is_in }
 
 // `closest` is none only if the recording is empty. A failed test shows just the start of a value,
@@ -11,7 +11,8 @@ import ./script { Script, is_in }
 pub data Miss { closest: Closest?, request: Summary }
 
 // The entry at `position` in the recording, whose request is summarized in `recorded`. If there are
-// no differences, then `standing` says why it couldn't be used.
+// no differences, then `standing` says why it couldn't be used. A clash in its reply is listed as a
+// difference, if the requests have none.
 pub data Closest {
   position: Size,
   standing: Standing,
@@ -26,8 +27,8 @@ pub fn explain(player: Player, take request: Summary) -> Miss {
   claim explains(result, player, old request)
   claim if result.closest is some(closest) {
     every at in 0..player.script.steps.size {
-      request_differences(player, closest.position, old request).size
-        <= request_differences(player, at, old request).size
+      player.compare_request(closest.position, old request).differences.size
+        <= player.compare_request(at, old request).differences.size
     }
   }
 
@@ -57,14 +58,15 @@ pub fn explain(player: Player, take request: Summary) -> Miss {
 
   position = best else return Miss { request, closest: none }
   prove if matches_next(player, request) {
-    request_differences(player, position, request).is_empty()
+    player.compare_request(position, request).differences.is_empty()
       and has_standing(player.script, position, :next)
   }
 
+  Trial { differences, clash, .. } = player.try_answering(position, request)
   closest = Closest {
     position,
     recorded: player.script.steps[position].request,
-    differences: player.compare_with(position, request).differences,
+    differences: if clash is some(found) { [found] } else { differences },
     standing: standing_of(player.script, position),
   }
 
@@ -72,13 +74,14 @@ pub fn explain(player: Player, take request: Summary) -> Miss {
 }
 
 // The closest entry's request has the fewest differences. A tie goes to the request's own
-// conversation, and then to the entry that the test most likely meant.
+// conversation, and then to the entry that the test most likely meant. A clash in the entry's reply
+// doesn't count, since it doesn't make the two requests less alike.
 fn rank_of(player: Player, position: Size, request: Summary) -> (Int, Bool, Int) {
   require position < player.script.steps.size
 
   claim is_rank(result, player, position, request)
 
-  differences = request_differences(player, position, request)
+  differences = player.compare_request(position, request).differences
   is_elsewhere = differences.any(difference => difference.place is :conversation)
   remoteness = match standing_of(player.script, position) {
     :next => 0
@@ -88,13 +91,6 @@ fn rank_of(player: Player, position: Size, request: Summary) -> (Int, Bool, Int)
   }
 
   (differences.size, is_elsewhere, remoteness)
-}
-
-// A clash in the entry's reply is left out, since it doesn't make the two requests less alike.
-fn request_differences(player: Player, position: Size, request: Summary) -> List<Difference> {
-  require position < player.script.steps.size
-
-  compare(player.script.steps[position].request, request, player.ids).differences
 }
 
 fn standing_of(script: Script, position: Size) -> Standing {
@@ -118,12 +114,17 @@ pub spec fn explains(miss: Miss, player: Player, request: Summary) -> Bool {
     none => steps.is_empty()
     some(closest) => closest.position < steps.size
       and identical(closest.recorded, steps[closest.position].request)
-      and closest.differences == player.compare_with(closest.position, request).differences
+      and lists_obstacles(closest.differences, player.try_answering(closest.position, request))
       and has_standing(player.script, closest.position, closest.standing)
       and every at in 0..steps.size {
         at == closest.position or is_closer(player, request, closest.position, at)
       }
   }
+}
+
+// Whether these are the trial's differences, followed by any clash.
+spec fn lists_obstacles(listed: [Difference], trial: Trial) -> Bool {
+  listed == if trial.clash is some(clash) { trial.differences + [clash] } else { trial.differences }
 }
 
 // Whether the request is that of some conversation's next entry, whatever its reply holds.
@@ -148,8 +149,8 @@ spec fn is_closer(player: Player, request: Summary, one: Size, other: Size) -> B
   script = player.script
   if one >= script.steps.size or other >= script.steps.size { return false }
 
-  ones = request_differences(player, one, request)
-  others = request_differences(player, other, request)
+  ones = player.compare_request(one, request).differences
+  others = player.compare_request(other, request).differences
   if ones.size != others.size { return ones.size < others.size }
   if has_same_key(ones) != has_same_key(others) { return has_same_key(ones) }
 
@@ -161,8 +162,8 @@ spec fn is_closer(player: Player, request: Summary, one: Size, other: Size) -> B
 
 spec fn is_rank(rank: (Int, Bool, Int), player: Player, position: Size, request: Summary) -> Bool {
   position < player.script.steps.size
-    and rank.0 == request_differences(player, position, request).size
-    and rank.1 != has_same_key(request_differences(player, position, request))
+    and rank.0 == player.compare_request(position, request).differences.size
+    and rank.1 != has_same_key(player.compare_request(position, request).differences)
     and rank.2
       == (if player.script.is_ready(position) { 0 } else { 2 })
         + (if player.script.is_used(position) { 1 } else { 0 })

@@ -1,8 +1,8 @@
 // Chooses the step that answers a request, and remembers the identifiers that it paired.
 
+import ./clash { is_reply_clash, pair_reply_ids }
 import ./comparison {
-  Comparison, compare, is_accounted_for, is_real, is_reply_clash, is_same_request, pair_reply_ids,
-  share_a_place,
+  Comparison, Difference, compare, is_accounted_for, is_real, is_same_request, share_a_place,
 }
 import ./fields { Id, Place, Summary, Value }
 import ./id_map { IdMap }
@@ -23,6 +23,12 @@ pub type Player { pub readonly script: Script, pub readonly ids: IdMap, openings
   }
 
   claim @openings.is_tidy(@script)
+
+// What would come of answering a request with a step. `differences` are those between the two
+// requests, and the reply is only checked for a `clash` if there are none.
+pub data Trial { differences: List<Difference>, clash: Difference?, pairs: IdMap }
+
+pub fn Trial.passes(self) -> Bool { @differences.is_empty() and @clash is none }
 
 data Match { position: Size, pairs: IdMap }
 
@@ -68,37 +74,44 @@ pub fn Player.pair(edit self, recorded: Id, fresh: Id) {
   @ids.add(recorded, fresh)
 }
 
-pub fn Player.compare_with(self, position: Size, request: Summary) -> Comparison {
+// Compares a request with a step's, and doesn't look at the step's reply.
+pub fn Player.compare_request(self, position: Size, request: Summary) -> Comparison {
   require position < @script.steps.size
 
+  compare(@script.steps[position].request, request, @ids)
+}
+
+// Finds out whether a step's request and reply would both do, whether or not it's that step's turn.
+pub fn Player.try_answering(self, position: Size, request: Summary) -> Trial {
+  require position < @script.steps.size
+
+  spec step = @script.steps[position]
+
   claim @ids.allows_all(result.pairs)
-  claim if result.differences.is_empty() { @is_paired(position, request, result.pairs) }
-  claim result.differences.is_empty() == can_answer(@script.steps[position], request, @ids)
+  claim if result.passes() { @is_paired(position, request, result.pairs) }
+  claim result.passes() == can_answer(step, request, @ids)
 
   // Each listed difference is real, and each place where the requests differ is listed once.
   claim every each in result.differences {
-    is_real(each, @script.steps[position].request, request, @ids, result.pairs)
-      or is_reply_clash(each, @script.steps[position].reply_ids, @ids, result.pairs)
+    is_real(each, step.request, request, @ids, result.pairs)
   }
 
   claim every place: Place {
-    is_accounted_for(
-      place,
-      result.differences,
-      @script.steps[position].request,
-      request,
-      result.pairs,
-    )
+    is_accounted_for(place, result.differences, step.request, request, result.pairs)
   }
 
-  step = @script.steps[position]
-  var found = compare(step.request, request, @ids)
-  if found.differences.is_empty()
-      and pair_reply_ids(step.reply_ids, @ids, edit found.pairs) is some(difference) {
-    found.differences.push(difference)
+  // A clash is real too, and is then all that's wrong.
+  claim if result.clash is some(found) {
+    result.differences.is_empty() and is_reply_clash(found, step.reply_ids, @ids, result.pairs)
   }
 
-  found
+  Comparison { differences, pairs } = @compare_request(position, request)
+  var trial = Trial { differences, clash: none, pairs }
+  if trial.differences.is_empty() {
+    trial.clash = pair_reply_ids(@script.steps[position].reply_ids, @ids, edit trial.pairs)
+  }
+
+  trial
 }
 
 fn Player.find_in(self, key: Value, request: Summary) -> Match? {
@@ -124,8 +137,8 @@ fn Player.find_in(self, key: Value, request: Summary) -> Match? {
 
   // The next step goes before a repeat, or a poll that was recorded as "pending" and then as "done"
   // would stay pending forever.
-  if @script.next_in(key) is some(next) and @try_step(next, request) is some(found) { return found }
-  @try_step(try @script.repeat_in(key), request)
+  if @script.next_in(key) is some(next) and @match_at(next, request) is some(found) { return found }
+  @match_at(try @script.repeat_in(key), request)
 }
 
 // A new key could stand for any recorded one, so it gets the first conversation that matches.
@@ -172,7 +185,7 @@ fn Player.find_opening(edit self, request: Summary) -> Match? {
   none
 }
 
-fn Player.try_step(self, position: Size, request: Summary) -> Match? {
+fn Player.match_at(self, position: Size, request: Summary) -> Match? {
   proved require @script.is_ready(position)
 
   claim if result is some(found) { @is_match(found, request) and found.position == position }
@@ -180,8 +193,8 @@ fn Player.try_step(self, position: Size, request: Summary) -> Match? {
 
   if not may_answer(@script.steps[position], request, @ids) { return none }
 
-  Comparison { differences, pairs } = @compare_with(position, request)
-  if differences.is_empty() { Match { position, pairs } } else { none }
+  trial = @try_answering(position, request)
+  if trial.passes() { Match { position, pairs: take trial.pairs } } else { none }
 }
 
 // Rules out most steps, in a time that only depends on the request's size. A full comparison copies
