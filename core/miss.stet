@@ -3,7 +3,7 @@
 import ./comparison { Difference, is_same_request }
 import ./fields { Summary }
 import ./id_map { IdMap }
-import ./player { Player, Trial, is_refusal }
+import ./player { Player, Trial, has_no_answer }
 import ./script { Script, is_in }
 
 // `closest` is none only if the recording is empty. A failed test shows just the start of a value,
@@ -23,40 +23,22 @@ pub data Closest {
 // An entry that's waiting comes after `next`, which is its conversation's first unused one.
 pub type Standing = next | repeatable | waiting(next: Size) | used
 
+// How far an entry is from a request. Ranks are compared field by field, and the lowest is closest.
+data Rank is Ordered {
+  // A clash in the entry's reply isn't counted, since it doesn't make the two requests less alike.
+  difference_count: Size,
+  is_other_conversation: Bool,
+  remoteness: Int,  // How unlikely it is that the test meant an entry with this standing.
+  position: Size,
+}
+
 pub fn explain(player: Player, take request: Summary) -> Miss {
   claim explains(result, player, old request)
-  claim if result.closest is some(closest) {
-    every at in 0..player.script.steps.size {
-      player.compare_request(closest.position, old request).differences.size
-        <= player.compare_request(at, old request).differences.size
-    }
-  }
-
-  claim if is_refusal(player, player, old request) and matches_next(player, old request) {
+  claim if has_no_answer(player, old request) and matches_next(player, old request) {
     shows_clash(result)
   }
 
-  var best: Size? = none, best_rank = (0, false, 0)
-  for at in 0..player.script.steps.size {
-    invariant (best is none) == (at == 0)
-    invariant if best is some(chosen) {
-      chosen < at and is_rank(best_rank, player, chosen, request)
-    }
-
-    invariant if best is some(chosen) {
-      every earlier in 0..at {
-        earlier == chosen or is_closer(player, request, chosen, earlier)
-      }
-    }
-
-    rank = rank_of(player, at, request)
-    if best is none or rank < best_rank {
-      best = at
-      best_rank = rank
-    }
-  }
-
-  position = best else return Miss { request, closest: none }
+  position = closest_position(player, request) else return Miss { request, closest: none }
   prove if matches_next(player, request) {
     player.compare_request(position, request).differences.is_empty()
       and has_standing(player.script, position, :next)
@@ -73,16 +55,35 @@ pub fn explain(player: Player, take request: Summary) -> Miss {
   Miss { request, closest }
 }
 
-// The closest entry's request has the fewest differences. A tie goes to the request's own
-// conversation, and then to the entry that the test most likely meant. A clash in the entry's reply
-// doesn't count, since it doesn't make the two requests less alike.
-fn rank_of(player: Player, position: Size, request: Summary) -> (Int, Bool, Int) {
+fn closest_position(player: Player, request: Summary) -> Size? {
+  claim (result is none) == player.script.steps.is_empty()
+  claim if result is some(position) { is_closest(player, request, position) }
+
+  var best: Rank? = none
+  for at in 0..player.script.steps.size {
+    invariant (best is none) == (at == 0)
+    invariant if best is some(chosen) { chosen.position < at and is_rank(chosen, player, request) }
+
+    invariant if best is some(chosen) {
+      every earlier in 0..at {
+        earlier == chosen.position or is_closer(player, request, chosen.position, earlier)
+      }
+    }
+
+    rank = rank_of(player, at, request)
+    best = if best is some(chosen) and chosen < rank { chosen } else { rank }
+  }
+
+  best?.position
+}
+
+fn rank_of(player: Player, position: Size, request: Summary) -> Rank {
   require position < player.script.steps.size
 
-  claim is_rank(result, player, position, request)
+  claim result.position == position and is_rank(result, player, request)
 
   differences = player.compare_request(position, request).differences
-  is_elsewhere = differences.any(difference => difference.place is :conversation)
+  is_other_conversation = differences.any(difference => difference.place is :conversation)
   remoteness = match standing_of(player.script, position) {
     :next => 0
     :repeatable => 1
@@ -90,7 +91,7 @@ fn rank_of(player: Player, position: Size, request: Summary) -> (Int, Bool, Int)
     :used => 3
   }
 
-  (differences.size, is_elsewhere, remoteness)
+  Rank { difference_count: differences.size, is_other_conversation, remoteness, position }
 }
 
 fn standing_of(script: Script, position: Size) -> Standing {
@@ -116,9 +117,7 @@ pub spec fn explains(miss: Miss, player: Player, request: Summary) -> Bool {
       and identical(closest.recorded, steps[closest.position].request)
       and lists_obstacles(closest.differences, player.try_answering(closest.position, request))
       and has_standing(player.script, closest.position, closest.standing)
-      and every at in 0..steps.size {
-        at == closest.position or is_closer(player, request, closest.position, at)
-      }
+      and is_closest(player, request, closest.position)
   }
 }
 
@@ -145,6 +144,14 @@ pub spec fn shows_clash(miss: Miss) -> Bool {
     and only.conflict is not none
 }
 
+spec fn is_closest(player: Player, request: Summary, position: Size) -> Bool {
+  position < player.script.steps.size and every at in 0..player.script.steps.size {
+    at == position or is_closer(player, request, position, at)
+  }
+}
+
+// The entry with fewer differences is closer. A tie goes to the request's own conversation, and
+// then to the entry that the test most likely meant.
 spec fn is_closer(player: Player, request: Summary, one: Size, other: Size) -> Bool {
   script = player.script
   if one >= script.steps.size or other >= script.steps.size { return false }
@@ -160,13 +167,16 @@ spec fn is_closer(player: Player, request: Summary, one: Size, other: Size) -> B
   one < other
 }
 
-spec fn is_rank(rank: (Int, Bool, Int), player: Player, position: Size, request: Summary) -> Bool {
-  position < player.script.steps.size
-    and rank.0 == player.compare_request(position, request).differences.size
-    and rank.1 != has_same_key(player.compare_request(position, request).differences)
-    and rank.2
-      == (if player.script.is_ready(position) { 0 } else { 2 })
-        + (if player.script.is_used(position) { 1 } else { 0 })
+// Whether a rank is true of the entry at its position.
+spec fn is_rank(rank: Rank, player: Player, request: Summary) -> Bool {
+  if rank.position >= player.script.steps.size { return false }
+
+  differences = player.compare_request(rank.position, request).differences
+  rank.difference_count == differences.size
+    and rank.is_other_conversation != has_same_key(differences)
+    and rank.remoteness
+      == (if player.script.is_ready(rank.position) { 0 } else { 2 })
+        + (if player.script.is_used(rank.position) { 1 } else { 0 })
 }
 
 spec fn has_same_key(differences: [Difference]) -> Bool {

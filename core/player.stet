@@ -148,11 +148,7 @@ fn Player.find_opening(edit self, request: Summary) -> Match? {
   claim identical(@script, old @script) and identical(@ids, old @ids)
   claim if result is some(found) { is_first_choice(self, request, found.position) }
   claim if result is some(found) { @is_match(found, request) }
-  claim if result is none {
-    every at in 0..@script.steps.size {
-      not (@script.is_ready(at) and can_answer(@script.steps[at], request, @ids))
-    }
-  }
+  claim if result is none { has_no_answer(self, request) }
 
   clues = @openings.clues(request, @ids)
   for clue in clues { @openings.drop_claimed(clue, @script.steps, @ids) }
@@ -241,9 +237,14 @@ pub spec fn is_first_choice(player: Player, request: Summary, position: Size) ->
 pub spec fn is_refusal(before: Player, after: Player, request: Summary) -> Bool {
   identical(after.script, before.script)
     and identical(after.ids, before.ids)
-    and every at in 0..before.script.steps.size {
-      not (before.script.is_ready(at) and can_answer(before.script.steps[at], request, before.ids))
-    }
+    and has_no_answer(before, request)
+}
+
+// Whether none of the steps that may be used now could answer the request.
+pub spec fn has_no_answer(player: Player, request: Summary) -> Bool {
+  every at in 0..player.script.steps.size {
+    not (player.script.is_ready(at) and can_answer(player.script.steps[at], request, player.ids))
+  }
 }
 
 // Whether the two identifiers are partners in `after`, and it differs from `before` by just that.
