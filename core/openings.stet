@@ -1,17 +1,23 @@
 // Narrows down the conversations that a request with a new key could be opening, so that it needn't
 // be compared with all of them.
+//
+// An opening is the first step of a conversation whose key is an identifier. Each identifier of the
+// request gives a clue about the opening that could answer it, and each opening is listed under the
+// clues that it fits. The answer has to fit every clue, so it's enough to search one clue's list.
 
 import ./fields { Place, Summary, Value }
 import ./id_map { IdMap }
 import ./outlines { Outlines }
 import ./script { Script, Step }
 
-// What one of a request's identifiers tells of the recorded request that's being looked for: its
-// outline, and what it has in that place. None stands for any identifier that's unclaimed.
-pub data Clue { outline: i128, place: Place, recorded: Value? }
+// Says that the opening has this outline, and what it has in this place.
+pub data Clue { outline: i128, place: Place, wanted: Wanted }
 
-// The first steps of the conversations whose keys are identifiers, listed under each clue that they
-// fit. The earliest is last, so that it's cheap to drop.
+// An identifier that the replay knows stands for just one recorded value. A new one could stand for
+// any that's unclaimed.
+pub type Wanted = exactly(Value) | any_unclaimed
+
+// Each list has the earliest position last, so that it's cheap to drop.
 pub type Openings { pub readonly outlines: Outlines, by_clue: Map<Clue, List<Size>> }
 
 pub fn Openings.new(script: Script) -> Openings {
@@ -42,6 +48,7 @@ pub fn Openings.new(script: Script) -> Openings {
   openings
 }
 
+// Lists an opening under both of the clues that each of its identifiers fits.
 fn Openings.add(edit self, at: Size, request: Summary) {
   claim @lists(at, request, IdMap.new()) and @has_all(old self)
   claim @stays_tidy(old self, at)
@@ -56,8 +63,8 @@ fn Openings.add(edit self, at: Size, request: Summary) {
 
     if value.as_id() is none { continue }  // The outline covers it.
 
-    @add_under(Clue { outline, place, recorded: value }, at)
-    @add_under(Clue { outline, place, recorded: none }, at)
+    @add_under(Clue { outline, place, wanted: :exactly(value) }, at)
+    @add_under(Clue { outline, place, wanted: :any_unclaimed }, at)
   }
 }
 
@@ -68,7 +75,8 @@ fn Openings.add_under(edit self, clue: Clue, at: Size) {
   @by_clue.get_or_insert(clue, []).push(at)
 }
 
-// Returns the positions that fit a clue, from the latest to the earliest. Some may be claimed.
+// Returns the positions that are listed under a clue, from the latest to the earliest. Some may be
+// stale.
 pub fn Openings.positions(self, clue: Clue) -> [Size] {
   if @by_clue.get(clue) is some(positions) { positions } else { [] }
 }
@@ -79,19 +87,29 @@ pub fn Openings.clues(self, request: Summary, ids: IdMap) -> List<Clue> {
     clue.outline == @outlines.number(request)
       and request.values.get(clue.place) is some(value)
       and value.as_id() is not none
-      and clue.recorded == ids.recorded_value(value)
+      and match clue.wanted {
+        :exactly(recorded) => ids.recorded_value(value) == recorded
+        :any_unclaimed => ids.recorded_value(value) is none
+      }
   }
 
   outline = @outlines.number(request)
   request.values.filter_map((place, value) => if value.as_id() is not none {
-    Clue { outline, place, recorded: ids.recorded_value(value) }
+    Clue { outline, place, wanted: wanted_for(value, ids) }
   } else {
     none
   })
 }
 
-// Returns the positions that may fit all the clues, from the latest to the earliest. They're those
-// of the shortest list, without any that come before the start of another.
+fn wanted_for(value: Value, ids: IdMap) -> Wanted {
+  recorded = ids.recorded_value(value) else return :any_unclaimed
+  :exactly(recorded)
+}
+
+// Returns the positions that may fit all the clues, from the latest to the earliest. One that does
+// is in every clue's list. So it's in the shortest, and it isn't before the earliest of any other
+// list, which is why the shortest can be cut there. Without that cut, each session could be
+// compared with all of an earlier group that only another clue rules out.
 pub fn Openings.candidates(self, clues: [Clue]) -> [Size] {
   require not clues.is_empty()
 
@@ -116,9 +134,9 @@ pub fn Openings.candidates(self, clues: [Clue]) -> [Size] {
   shortest[..shortest.partition_point(at => at >= start)]
 }
 
-// Forgets the earliest positions for as long as they're claimed, so that a long run of sessions
+// Forgets the earliest positions for as long as they're stale, so that a long run of sessions
 // that open alike isn't searched again for each one.
-pub fn Openings.drop_claimed(edit self, clue: Clue, steps: [Step], ids: IdMap) {
+pub fn Openings.drop_stale(edit self, clue: Clue, steps: [Step], ids: IdMap) {
   claim identical(@outlines, old @outlines)
   claim every script: Script {
     if (old self).is_tidy(script) { @is_tidy(script) }
@@ -132,15 +150,16 @@ pub fn Openings.drop_claimed(edit self, clue: Clue, steps: [Step], ids: IdMap) {
   }
 
   edit positions = @by_clue.get(clue) else return
-  while positions.last() is some(at) and is_claimed(steps[at].request, clue, ids) {
+  while positions.last() is some(at) and is_stale(steps[at].request, clue, ids) {
     _ = positions.pop()
   }
 }
 
-// Whether an opening has lost its key, or the unclaimed identifier that the clue asks for.
-fn is_claimed(opening: Summary, clue: Clue, ids: IdMap) -> Bool {
+// Whether an opening will never be found by this clue again, because its key has been claimed, or
+// else the identifier that the clue wants unclaimed.
+fn is_stale(opening: Summary, clue: Clue, ids: IdMap) -> Bool {
   not is_unclaimed(opening.conversation, ids)
-    or (clue.recorded is none and not is_unclaimed(opening.values[clue.place], ids))
+    or (clue.wanted is :any_unclaimed and not is_unclaimed(opening.values[clue.place], ids))
 }
 
 // Whether a recorded value is an identifier that has no fresh one yet.
@@ -161,13 +180,18 @@ pub spec fn Openings.lists(self, at: Size, request: Summary, ids: IdMap) -> Bool
   }
 }
 
+// Whether the clue is true of a recorded request, given the identifiers that are paired so far.
 spec fn fits(request: Summary, clue: Clue, outlines: Outlines, ids: IdMap) -> Bool {
   clue.outline == outlines.number(request)
     and request.values.get(clue.place) is some(value)
     and value.as_id() is not none
-    and if clue.recorded is some(recorded) { value == recorded } else { is_unclaimed(value, ids) }
+    and match clue.wanted {
+      :exactly(recorded) => value == recorded
+      :any_unclaimed => is_unclaimed(value, ids)
+    }
 }
 
+// Whether every clue's list is in order, which `candidates` needs to cut one.
 pub spec fn Openings.is_tidy(self, script: Script) -> Bool {
   every clue: Clue { is_in_order(@positions(clue), script) }
 }
@@ -179,6 +203,8 @@ spec fn is_in_order(positions: [Size], script: Script) -> Bool {
   }
 }
 
+// Whether listing the opening at `at` has kept the lists tidy, provided that none of them had an
+// earlier one. `new` sees to that by going through the steps backward.
 spec fn Openings.stays_tidy(self, before: Openings, at: Size) -> Bool {
   every script: Script {
     if before.is_tidy(script) and before.starts_from(at) and is_opening(script, at) {
@@ -187,12 +213,14 @@ spec fn Openings.stays_tidy(self, before: Openings, at: Size) -> Bool {
   }
 }
 
+// Whether no list has a position before `first`.
 spec fn Openings.starts_from(self, first: Int) -> Bool {
   every clue: Clue {
     every at in @positions(clue) { at >= first }
   }
 }
 
+// Whether all that `other` lists is still listed, under the same clues.
 spec fn Openings.has_all(self, other: Openings) -> Bool {
   identical(@outlines, other.outlines) and every clue: Clue {
     every at: Size {

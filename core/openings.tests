@@ -21,7 +21,7 @@ fn Openings.candidates_for(self, request: Summary, ids: IdMap) -> List<Size> {
   @candidates(clues)
 }
 
-test "a request is narrowed down by its rarest value that's known" {
+test "a request is narrowed down by its outline and by each identifier that's known" {
   openings = Openings.new(sample_script())
   var ids = IdMap.new()
   ids.add(Id { text: "u2" }, Id { text: "v2" })
@@ -39,7 +39,7 @@ test "only claimed conversations are dropped" {
   ids.add(Id { text: "a" }, Id { text: "x" })
   ids.add(Id { text: "c" }, Id { text: "y" })
   clue = openings.clues(opening(id("z"), "tea", "u1"), ids)[0]
-  openings.drop_claimed(clue, script.steps, ids)
+  openings.drop_stale(clue, script.steps, ids)
   expect openings.positions(clue) == [4, 3]
 }
 
@@ -53,7 +53,7 @@ test "the openings before any clue's earliest are skipped" {
   var openings = Openings.new(script), ids = IdMap.new()
   ids.add(Id { text: "u1" }, Id { text: "v1" })
   clues = openings.clues(opening(id("x"), "tea", "v9"), ids)
-  for clue in clues { openings.drop_claimed(clue, script.steps, ids) }
+  for clue in clues { openings.drop_stale(clue, script.steps, ids) }
   expect openings.candidates(clues) == [4, 3, 2]
   expect openings.candidates_for(opening(id("x"), "tea", "v1"), ids) == [4, 1, 0]
 }

@@ -151,7 +151,7 @@ fn Player.find_opening(edit self, request: Summary) -> Match? {
   claim if result is none { has_no_answer(self, request) }
 
   clues = @openings.clues(request, @ids)
-  for clue in clues { @openings.drop_claimed(clue, @script.steps, @ids) }
+  for clue in clues { @openings.drop_stale(clue, @script.steps, @ids) }
 
   // A step that could answer is an unclaimed opening, and no clue rules it out.
   prove every at in 0..@script.steps.size {
