@@ -255,27 +255,26 @@ fn Replay.reply_at(self, position: Size) -> Reply {
 // if either text is empty, if no recorded request has that identifier under that kind, or if either
 // of the two already has another partner. A call that fails changes nothing.
 pub fn Replay.pair(edit self, recorded: Str, fresh: Str, kind: Str = "") fails PairError {
-  spec recorded_id = Id { text: recorded, kind }
-  spec fresh_id = Id { text: fresh, kind }
+  spec asked = Pair { recorded: Id { text: recorded, kind }, fresh: Id { text: fresh, kind } }
   spec has_empty = recorded.is_empty() or fresh.is_empty()
-  spec is_known = old is_recorded(@player.script.steps, recorded_id)
+  spec is_known = old is_recorded(@player.script.steps, asked.recorded)
 
-  claim succeeds == (not has_empty and is_known and (old @player.ids).allows(recorded_id, fresh_id))
+  claim succeeds == (not has_empty and is_known and (old @player.ids).allows(asked))
 
   // No entry is used and the report stays as it was, and a failure changes nothing at all.
   claim identical(self, Replay { ..old self, player: @player })
-  claim if succeeds { is_pairing(old @player, @player, recorded_id, fresh_id) }
+  claim if succeeds { is_pairing(old @player, @player, asked) }
   claim if fails { identical(self, old self) }
 
   // The reason that a failure gives is true.
   claim if fails PairError(problem) {
-    problem.pair == Pair { recorded: recorded_id, fresh: fresh_id } and match problem.reason {
+    problem.pair == asked and match problem.reason {
       :empty => has_empty
       :not_recorded => not has_empty and not is_known
       :conflict(other) => is_known
         and not has_empty
-        and @player.ids.has(other.recorded, other.fresh)
-        and (other.recorded == recorded_id) != (other.fresh == fresh_id)
+        and @player.ids.has(other)
+        and (other.recorded == asked.recorded) != (other.fresh == asked.fresh)
     }
   }
 
@@ -286,7 +285,7 @@ pub fn Replay.pair(edit self, recorded: Str, fresh: Str, kind: Str = "") fails P
     fail PairError { reason: :conflict(other), pair }
   }
 
-  @player.pair(pair.recorded, pair.fresh)
+  @player.pair(pair)
 }
 
 // Lists the entries that haven't been used so far, and the requests that were refused.

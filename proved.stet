@@ -20,7 +20,7 @@ pub fn play_all(steps: List<Step>, moves: [Move]) -> (List<Answered>, List<Pair>
   claim is_faithful(result.0, steps, moves, result.2)
 
   // The pairing that explains every answer, earlier or later, has each pair that was accepted.
-  claim every pair in result.1 { result.2.ids.has(pair.recorded, pair.fresh) }
+  claim every pair in result.1 { result.2.ids.has(pair) }
 
   // No reply is given twice unless it's repeatable, and no conversation goes backward.
   claim is_orderly(result.0, steps)
@@ -28,14 +28,14 @@ pub fn play_all(steps: List<Step>, moves: [Move]) -> (List<Answered>, List<Pair>
   var player = Player.new(copy steps), history = List<Answered>(), accepted = List<Pair>()
   for turn, move in moves {
     invariant is_faithful(history, steps, moves, player)
-    invariant every pair in accepted { player.ids.has(pair.recorded, pair.fresh) }
+    invariant every pair in accepted { player.ids.has(pair) }
 
     match move {
       :ask(request) => {
         if player.play(request) is some(position) { history.push(Answered { turn, position }) }
       }
       :pair(pair) => if player.ids.conflict_with(pair) is none {
-        player.pair(pair.recorded, pair.fresh)
+        player.pair(pair)
         accepted.push(pair)
       }
     }

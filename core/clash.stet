@@ -20,14 +20,14 @@ pub fn pair_reply_ids(reply_ids: [Id], known: IdMap, edit pairs: IdMap) -> Diffe
   }
 
   claim if result is some(found) { is_reply_clash(found, reply_ids, known, pairs) }
-  claim every id, fresh in pairs.fresh_for {
-    (old pairs).has(id, fresh) or (fresh == id and reply_ids.has(id))
+  claim every recorded, fresh in pairs.fresh_for {
+    (old pairs).has(Pair { recorded, fresh }) or (fresh == recorded and reply_ids.has(recorded))
   }
 
   for done, id in reply_ids {
     invariant known.allows_all(pairs) and pairs.has_all(old pairs)
-    invariant every other, fresh in pairs.fresh_for {
-      (old pairs).has(other, fresh) or (fresh == other and reply_ids.has(other))
+    invariant every recorded, fresh in pairs.fresh_for {
+      (old pairs).has(Pair { recorded, fresh }) or (fresh == recorded and reply_ids.has(recorded))
     }
 
     invariant every other in reply_ids[..done] {
@@ -45,7 +45,7 @@ pub fn pair_reply_ids(reply_ids: [Id], known: IdMap, edit pairs: IdMap) -> Diffe
       return Difference { place: :reply, recorded: :id(id), actual: :id(id), conflict }
     }
 
-    pairs.add(id, id)
+    pairs.add(unchanged)
   }
 
   none
@@ -72,6 +72,6 @@ pub spec fn is_reply_clash(
 // themselves.
 spec fn keeps_new_ids(ids: IdMap, reply_ids: [Id], known: IdMap, pairs: IdMap) -> Bool {
   known.allows_all(ids) and ids.has_all(pairs) and every id in reply_ids {
-    ids.has(id, id) or known.fresh_for.has(id) or pairs.fresh_for.has(id)
+    ids.has(Pair { recorded: id, fresh: id }) or known.fresh_for.has(id) or pairs.fresh_for.has(id)
   }
 }

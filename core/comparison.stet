@@ -28,12 +28,17 @@ pub fn compare(recorded: Summary, actual: Summary, known: IdMap) -> Comparison {
     is_accounted_for(place, result.differences, recorded, actual, result.pairs)
   }
 
-  claim every id, fresh in result.pairs.fresh_for { share_a_place(recorded, actual, id, fresh) }
+  claim every id, fresh in result.pairs.fresh_for {
+    share_a_place(recorded, actual, Pair { recorded: id, fresh })
+  }
 
   var differences = List<Difference>(), pairs = IdMap.new()
   for place, value in recorded.values {
     invariant known.allows_all(pairs)
-    invariant every id, fresh in pairs.fresh_for { share_a_place(recorded, actual, id, fresh) }
+    invariant every id, fresh in pairs.fresh_for {
+      share_a_place(recorded, actual, Pair { recorded: id, fresh })
+    }
+
     invariant every each in differences { is_real(each, recorded, actual, known, pairs) }
     invariant every other: Place {
       count_at(differences, other)
@@ -98,7 +103,7 @@ fn compare_values(
       return Difference { place, recorded, actual, conflict }
     }
 
-    pairs.add(recorded_id, fresh)
+    pairs.add(pair)
     return none
   }
 
@@ -115,8 +120,11 @@ pub spec fn is_same_request(recorded: Summary, actual: Summary, ids: IdMap) -> B
 pub spec fn is_same_value(recorded: Value, actual: Value, ids: IdMap) -> Bool {
   match recorded {
     :exact(_) | :literal(_) => actual == recorded
-    :id(id) => actual is :id(fresh) and fresh.kind == id.kind and ids.has(id, fresh)
-    :number_id(id) => actual is :number_id(fresh) and fresh.kind == id.kind and ids.has(id, fresh)
+    :id(id) =>
+      actual is :id(fresh) and fresh.kind == id.kind and ids.has(Pair { recorded: id, fresh })
+    :number_id(id) => actual is :number_id(fresh)
+      and fresh.kind == id.kind
+      and ids.has(Pair { recorded: id, fresh })
   }
 }
 
@@ -141,7 +149,7 @@ pub spec fn is_justified(difference: Difference, known: IdMap, pairs: IdMap) -> 
       and (difference.recorded is some(:id(_))) == (difference.actual is some(:id(_)))
       and id.kind == fresh.kind {
     difference.conflict is some(pair)
-      and (known.has(pair.recorded, pair.fresh) or pairs.has(pair.recorded, pair.fresh))
+      and (known.has(pair) or pairs.has(pair))
       and (pair.recorded == id) != (pair.fresh == fresh)
   } else {
     difference.recorded != difference.actual and difference.conflict is none
@@ -169,10 +177,10 @@ spec fn count_at(differences: [Difference], place: Place) -> Int {
   differences.count(each => each.place == place)
 }
 
-// Whether `actual` has `fresh` in some place where `recorded` has `id`.
-pub spec fn share_a_place(recorded: Summary, actual: Summary, id: Id, fresh: Id) -> Bool {
+// Whether `actual` has the pair's fresh identifier in some place where `recorded` has its other.
+pub spec fn share_a_place(recorded: Summary, actual: Summary, pair: Pair) -> Bool {
   any place, value in recorded.values {
-    value.as_id() == id and actual.values.get(place) == value.with_id(fresh)
+    value.as_id() == pair.recorded and actual.values.get(place) == value.with_id(pair.fresh)
   }
 }
 

@@ -31,7 +31,7 @@ test "a new identifier matches, and is paired" {
 
 test "a known identifier has to keep its partner" {
   var known = IdMap.new()
-  known.add(Id { text: "a" }, Id { text: "x" })
+  known.add(Pair { recorded: Id { text: "a" }, fresh: Id { text: "x" } })
   recorded = request([("order", id("a"))])
   expect differences(recorded, request([("order", id("x"))]), known).is_empty()
   expect differences(recorded, request([("order", id("a"))]), known)

@@ -15,8 +15,8 @@ pub fn IdMap.new() -> IdMap { IdMap {} }
 
 // Returns a pair that gives one of these two identifiers a different partner, if there is one.
 pub fn IdMap.conflict_with(self, pair: Pair) -> Pair? {
-  claim (result is none) == @allows(pair.recorded, pair.fresh)
-  claim if result is some(other) { @has(other.recorded, other.fresh) and other != pair }
+  claim (result is none) == @allows(pair)
+  claim if result is some(other) { @has(other) and other != pair }
 
   if @fresh_for.get(pair.recorded) is some(fresh) and fresh != pair.fresh {
     return Pair { recorded: pair.recorded, fresh }
@@ -35,14 +35,15 @@ pub fn IdMap.recorded_value(self, value: Value) -> Value? {
   value.with_id(try @recorded_for.get(fresh))
 }
 
-pub fn IdMap.add(edit self, recorded: Id, fresh: Id) {
-  proved require @allows(recorded, fresh)
+pub fn IdMap.add(edit self, take pair: Pair) {
+  proved require @allows(pair)
 
-  claim @fresh_for.get(recorded) == fresh
+  claim @has(old pair)
   claim every other: Id {
-    other == recorded or @fresh_for.get(other) == (old @fresh_for).get(other)
+    other == (old pair).recorded or @fresh_for.get(other) == (old @fresh_for).get(other)
   }
 
+  Pair { recorded, fresh } = take pair
   @fresh_for[recorded] = fresh
   @recorded_for[fresh] = recorded
 }
@@ -54,20 +55,20 @@ pub fn IdMap.add_all(edit self, other: IdMap) {
     @fresh_for.get(id) == (other.fresh_for.get(id) else (old @fresh_for).get(id))
   }
 
-  for recorded, fresh in other.fresh_for { @add(recorded, fresh) }
+  for recorded, fresh in other.fresh_for { @add(Pair { recorded, fresh }) }
 }
 
-pub spec fn IdMap.has(self, recorded: Id, fresh: Id) -> Bool { @fresh_for.get(recorded) == fresh }
+pub spec fn IdMap.has(self, pair: Pair) -> Bool { @fresh_for.get(pair.recorded) == pair.fresh }
 
 // Whether the two are partners already, or neither has one.
-pub spec fn IdMap.allows(self, recorded: Id, fresh: Id) -> Bool {
-  @has(recorded, fresh) or (not @fresh_for.has(recorded) and not @recorded_for.has(fresh))
+pub spec fn IdMap.allows(self, pair: Pair) -> Bool {
+  @has(pair) or (not @fresh_for.has(pair.recorded) and not @recorded_for.has(pair.fresh))
 }
 
 pub spec fn IdMap.allows_all(self, other: IdMap) -> Bool {
-  every recorded, fresh in other.fresh_for { @allows(recorded, fresh) }
+  every recorded, fresh in other.fresh_for { @allows(Pair { recorded, fresh }) }
 }
 
 pub spec fn IdMap.has_all(self, other: IdMap) -> Bool {
-  every recorded, fresh in other.fresh_for { @has(recorded, fresh) }
+  every recorded, fresh in other.fresh_for { @has(Pair { recorded, fresh }) }
 }

@@ -4,7 +4,7 @@ fn pair(recorded: Str, fresh: Str) -> Pair {
 
 fn map_of(recorded: Str, fresh: Str) -> IdMap {
   var ids = IdMap.new()
-  ids.add(Id { text: recorded }, Id { text: fresh })
+  ids.add(pair(recorded, fresh))
   ids
 }
 

@@ -1,4 +1,9 @@
 import ./fields { Id, exact, field, id, summarize }
+import ./id_map { Pair }
+
+fn pair(recorded: Str, fresh: Str) -> Pair {
+  Pair { recorded: Id { text: recorded }, fresh: Id { text: fresh } }
+}
 
 fn opening(key: Value, item: Str, user: Str) -> Summary {
   summarize(key, [field("item", exact(item)), field("user", id(user))])
@@ -24,7 +29,7 @@ fn Openings.candidates_for(self, request: Summary, ids: IdMap) -> List<Size> {
 test "a request is narrowed down by its outline and by each identifier that's known" {
   openings = Openings.new(sample_script())
   var ids = IdMap.new()
-  ids.add(Id { text: "u2" }, Id { text: "v2" })
+  ids.add(pair("u2", "v2"))
   expect openings.candidates_for(opening(id("x"), "tea", "v9"), ids) == [3, 0]
   expect openings.candidates_for(opening(id("x"), "tea", "v2"), ids) == [3]
   expect openings.candidates_for(opening(id("x"), "egg", "v2"), ids).is_empty()
@@ -36,8 +41,8 @@ test "only claimed conversations are dropped" {
   script =
     Script.new(keys.map(key => Step { request: opening(key, "tea", "u1"), is_repeatable: false }))
   var openings = Openings.new(script), ids = IdMap.new()
-  ids.add(Id { text: "a" }, Id { text: "x" })
-  ids.add(Id { text: "c" }, Id { text: "y" })
+  ids.add(pair("a", "x"))
+  ids.add(pair("c", "y"))
   clue = openings.clues(opening(id("z"), "tea", "u1"), ids)[0]
   openings.drop_stale(clue, script.steps, ids)
   expect openings.positions(clue) == [4, 3]
@@ -51,7 +56,7 @@ test "the openings before any clue's earliest are skipped" {
   }))
 
   var openings = Openings.new(script), ids = IdMap.new()
-  ids.add(Id { text: "u1" }, Id { text: "v1" })
+  ids.add(pair("u1", "v1"))
   clues = openings.clues(opening(id("x"), "tea", "v9"), ids)
   for clue in clues { openings.drop_stale(clue, script.steps, ids) }
   expect openings.candidates(clues) == [4, 3, 2]
@@ -100,7 +105,7 @@ test "knowing an identifier never brings in openings with other exact fields" (
 
   openings = Openings.new(script)
   var ids = IdMap.new()
-  ids.add(Id { text: asked.1.name }, Id { text: "fresh" })
+  ids.add(pair(asked.1.name, "fresh"))
   positions = openings.candidates_for(opening(id("new"), asked.0.name, "fresh"), ids)
   expect positions.all(at => recorded[at].0 == asked.0)
 }

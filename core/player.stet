@@ -5,7 +5,7 @@ import ./comparison {
   Comparison, Difference, compare, is_accounted_for, is_real, is_same_request, share_a_place,
 }
 import ./fields { Id, Place, Summary, Value }
-import ./id_map { IdMap }
+import ./id_map { IdMap, Pair }
 import ./openings { Openings, is_opening, is_unclaimed }
 import ./outlines { is_same_outline, numbers_agree, sizes_agree }
 import ./script { Script, Step, is_in }
@@ -66,12 +66,12 @@ pub fn Player.play(edit self, request: Summary) -> Size? {
 }
 
 // Pairs two identifiers without using a step. If the recorded one is a key, that claims it.
-pub fn Player.pair(edit self, recorded: Id, fresh: Id) {
-  proved require @ids.allows(recorded, fresh)
+pub fn Player.pair(edit self, take pair: Pair) {
+  proved require @ids.allows(pair)
 
-  claim is_pairing(old self, self, recorded, fresh)
+  claim is_pairing(old self, self, old pair)
 
-  @ids.add(recorded, fresh)
+  @ids.add(pair)
 }
 
 // Compares a request with a step's, and doesn't look at the step's reply.
@@ -248,11 +248,13 @@ pub spec fn has_no_answer(player: Player, request: Summary) -> Bool {
 }
 
 // Whether the two identifiers are partners in `after`, and it differs from `before` by just that.
-pub spec fn is_pairing(before: Player, after: Player, recorded: Id, fresh: Id) -> Bool {
+pub spec fn is_pairing(before: Player, after: Player, pair: Pair) -> Bool {
   identical(after.script, before.script)
-    and after.ids.has(recorded, fresh)
+    and after.ids.has(pair)
     and after.ids.has_all(before.ids)
-    and every id, partner in after.ids.fresh_for { id == recorded or before.ids.has(id, partner) }
+    and every recorded, fresh in after.ids.fresh_for {
+      recorded == pair.recorded or before.ids.has(Pair { recorded, fresh })
+    }
 }
 
 // Whether some step's request has this identifier, as its key or in a field.
@@ -264,12 +266,15 @@ pub spec fn is_recorded(steps: [Step], id: Id) -> Bool {
 // All of the reply's have a partner, and a new one that only the reply holds stands for itself.
 spec fn pairs_just(step: Step, request: Summary, before: IdMap, after: IdMap) -> Bool {
   after.has_all(before)
-    and (every id, fresh in after.fresh_for {
-      before.has(id, fresh) or brings(step, request, id, fresh)
+    and (every recorded, fresh in after.fresh_for {
+      pair = Pair { recorded, fresh }
+      before.has(pair) or brings(step, request, pair)
     })
     and every id in step.reply_ids {
       after.fresh_for.has(id)
-        and (before.fresh_for.has(id) or holds(step.request, id) or after.has(id, id))
+        and (before.fresh_for.has(id)
+          or holds(step.request, id)
+          or after.has(Pair { recorded: id, fresh: id }))
     }
 }
 
@@ -280,14 +285,17 @@ pub spec fn can_answer(step: Step, request: Summary, known: IdMap) -> Bool {
     known.allows_all(ids)
       and is_same_request(step.request, request, ids)
       and every id in step.reply_ids {
-        ids.has(id, id) or known.fresh_for.has(id) or holds(step.request, id)
+        ids.has(Pair { recorded: id, fresh: id })
+          or known.fresh_for.has(id)
+          or holds(step.request, id)
       }
   }
 }
 
 // Whether answering the request with this step is a reason to pair these two identifiers.
-spec fn brings(step: Step, request: Summary, id: Id, fresh: Id) -> Bool {
-  share_a_place(step.request, request, id, fresh) or (fresh == id and step.reply_ids.has(id))
+spec fn brings(step: Step, request: Summary, pair: Pair) -> Bool {
+  share_a_place(step.request, request, pair)
+    or (pair.fresh == pair.recorded and step.reply_ids.has(pair.recorded))
 }
 
 spec fn holds(request: Summary, id: Id) -> Bool {
@@ -317,7 +325,9 @@ spec fn Player.is_match(self, found: Match, request: Summary) -> Bool {
 spec fn Player.is_paired(self, position: Size, request: Summary, pairs: IdMap) -> Bool {
   position < @script.steps.size
     and is_same_request(@script.steps[position].request, request, pairs)
-    and (every id, fresh in pairs.fresh_for { brings(@script.steps[position], request, id, fresh) })
+    and (every recorded, fresh in pairs.fresh_for {
+      brings(@script.steps[position], request, Pair { recorded, fresh })
+    })
     and every id in @script.steps[position].reply_ids {
       @ids.fresh_for.has(id) or pairs.fresh_for.has(id)
     }
