@@ -3,6 +3,9 @@
 // A JSON Pointer's steps, with their escapes undone. A `*` stands for any one member or item.
 pub data JsonPath { steps: List<Text> }
 
+// A path, with the kind or kinds that the user gave for its values.
+pub data Tagged<Tag> { path: JsonPath, tag: read Tag }
+
 // The members' names and the items' numbers that lead to a value. A name is none if it has a lone
 // surrogate, which no path can spell.
 pub type Trail = List<Text?>
@@ -19,17 +22,29 @@ pub fn parse(path: Str) -> JsonPath {
   JsonPath { steps: rest.split('/').map(step => step.replace("~1", "/").replace("~0", "~")) }
 }
 
-// Returns the position of the first path that fits.
-pub fn find(paths: [JsonPath], trail: Trail) -> Size? {
-  claim if result is some(at) { at < paths.size and fits(paths[at], trail) }
-  claim every at, path in paths {
-    if fits(path, trail) { result is some(first) and first <= at }
+// Panics if any of the paths is malformed.
+pub fn parse_tagged<Tag>(given: [(Text, Tag)]) -> List<Tagged<Tag>> {
+  given.map(((path, tag)) => Tagged { path: parse(path), tag })
+}
+
+// Returns the tag of the first path that fits.
+pub fn tag_at<Tag>(paths: [Tagged<Tag>], trail: Trail) -> read Tag? {
+  claim (result is none) == not paths.any(each => fits(each.path, trail))
+  claim if result is some(tag) {
+    any at, first in paths {
+      identical(tag, first.tag)
+        and fits(first.path, trail)
+        and every earlier in paths[..at] { not fits(earlier.path, trail) }
+    }
   }
 
-  paths.find_where(
-    path => path.steps.size == trail.size
-      and every at, step in path.steps { step == "*" or trail[at] == step }
-  )
+  paths.first_where(each => each.path.leads_to(trail))?.tag
+}
+
+pub fn JsonPath.leads_to(self, trail: Trail) -> Bool {
+  claim result == fits(self, trail)
+
+  @steps.size == trail.size and every at, step in @steps { step == "*" or trail[at] == step }
 }
 
 spec fn fits(path: JsonPath, trail: Trail) -> Bool {

@@ -3,7 +3,7 @@
 import json
 import ./fields { Id }
 import ./id_search { IdSearch }
-import ./json_paths { JsonPath, Trail }
+import ./json_paths { Tagged, Trail }
 import ./json_strings { JsonString }
 import ./json_tree { Node }
 
@@ -54,9 +54,8 @@ fn rewrite(role: Role, search: IdSearch, fresh_for: fn(Id) -> Text) -> Text? {
 }
 
 type Walk {
-  reply: read JsonReply,
-  id_paths: List<JsonPath>,
-  search_paths: List<JsonPath>,
+  id_paths: List<Tagged<Text>>,
+  search_paths: List<Tagged<List<Text>>>,
   trail: Trail = [],
   found: List<Target> = [],
 }
@@ -64,9 +63,8 @@ type Walk {
 // Returns them in the order that they're written. A body that can't be read has none.
 fn JsonReply.targets(self) -> List<Target> {
   var walk = Walk {
-    reply: self,
-    id_paths: @ids.map(each => json_paths.parse(each.0)),
-    search_paths: @search.map(each => json_paths.parse(each.0)),
+    id_paths: json_paths.parse_tagged(@ids),
+    search_paths: json_paths.parse_tagged(@search),
   }
 
   if json_tree.parse(@body) is some(root) { walk.visit(root) }
@@ -101,7 +99,7 @@ fn Walk.string_role(self, string: JsonString) -> Role? {
     return if text.is_empty() { none } else { :string(Id { text, kind }) }
   }
 
-  :searched(string, @reply.search[try json_paths.find(@search_paths, @trail)].1)
+  :searched(string, try json_paths.tag_at(@search_paths, @trail))
 }
 
-fn Walk.id_kind(self) -> Text? { @reply.ids[try json_paths.find(@id_paths, @trail)].1 }
+fn Walk.id_kind(self) -> Text? { json_paths.tag_at(@id_paths, @trail) }

@@ -6,7 +6,7 @@
 import codec
 import sha256
 import ./fields { Field, Id, Value, exact, field, id, name_part }
-import ./json_paths { JsonPath, Trail }
+import ./json_paths { JsonPath, Tagged, Trail }
 import ./json_strings { JsonString }
 import ./json_tree { Node }
 
@@ -16,8 +16,7 @@ const longest_shared_name = 500
 
 type Walk {
   body_name: Text,
-  id_paths: List<JsonPath>,
-  kinds: List<Text>,  // One for each of `id_paths`.
+  id_paths: List<Tagged<Text>>,
   left_out: List<JsonPath>,
   trail: Trail = [],
   found: List<Field> = [],
@@ -26,8 +25,7 @@ type Walk {
 pub fn fields_of(name: Str, body: Str, ids: [(Text, Text)], leave_out: [Text]) -> List<Field> {
   var walk = Walk {
     body_name: name,
-    id_paths: ids.map(each => json_paths.parse(each.0)),
-    kinds: ids.map(each => each.1),
+    id_paths: json_paths.parse_tagged(ids),
     left_out: leave_out.map(path => json_paths.parse(path)),
   }
 
@@ -62,7 +60,7 @@ fn Walk.visit_members(edit self, members: [(JsonString, Node)], name: Str) {
   var is_empty = true
   for (member, value) in members {
     @trail.push(member.as_text())
-    if json_paths.find(@left_out, @trail) is none {
+    if not @left_out.any(path => path.leads_to(@trail)) {
       part = if member.as_text() is some(text) { name_part(text) } else { member.quoted() }
       @visit(value, "{shared}.{part}")
       is_empty = false
@@ -84,7 +82,7 @@ fn Walk.shortened(self, name: Str) -> Text {
 fn Walk.add(edit self, name: Str, take value: Value) { @found.push(field(name, value)) }
 
 // Returns the kind of identifier that belongs at the end of the trail, if any does.
-fn Walk.kind(self) -> Text? { @kinds[try json_paths.find(@id_paths, @trail)] }
+fn Walk.kind(self) -> Text? { json_paths.tag_at(@id_paths, @trail) }
 
 fn string_value(string: JsonString, kind: Text?) -> Value {
   text = string.as_text() else return :literal(string.quoted())
