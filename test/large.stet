@@ -1,6 +1,7 @@
 // Replays large recordings of several shapes in a built program, and prints how long each takes.
 
 import cassette { Field, IdSwap, Recording, Replay, Value, exact, field, id }
+import ./timing { Timer }
 
 const entry_count = 100_000
 
@@ -17,9 +18,6 @@ table Shape           | is_reversed: Bool {
   combined_sessions   | true
   paired_sessions     | true
 }
-
-data TooSlow { shape: Shape }
-data WrongReply { shape: Shape, number: Int, reply: Text }
 
 fn call_fields(call: Call) -> List<Field> {
   call.items.map(item => field("item", exact(item))) + [field("order", id(call.order))]
@@ -53,7 +51,7 @@ fn call_for(shape: Shape, number: Int, run: Str) -> Call {
 fn reply_for(number: Int, run: Str) -> Text { "{number}: see /orders/{run}-order-{number}" }
 
 fn run_shape(shape: Shape) {
-  started = Clock.monotonic()
+  timer = Timer.start("{shape}", time_limit)
   var recording = Recording<Call, Text>.new()
   for number in 0..entry_count {
     recording.add(call_for(shape, number, "old"), reply_for(number, "old"))
@@ -70,21 +68,15 @@ fn run_shape(shape: Shape) {
 
   for turn in 0..entry_count {
     number = if shape.is_reversed { entry_count - 1 - turn } else { turn }
-    reply = replay.answer(call_for(shape, number, "new"))
-    if reply != reply_for(number, "new") { fail WrongReply { shape, number, reply } }
-    if Clock.monotonic() - started > time_limit { fail TooSlow { shape } }
+    timer.check_reply(
+      number,
+      replay.answer(call_for(shape, number, "new")),
+      reply_for(number, "new"),
+    )
   }
 
   replay.finish()
-  finished = Clock.monotonic()
-
-  // A miss looks at every entry.
-  reply = replay.answer(call_for(shape, -1, "new")) catch _ {
-    Console.print("{shape}: {finished - started}, and {Clock.monotonic() - finished} for a miss")
-    return
-  }
-
-  fail WrongReply { shape, number: -1, reply }
+  timer.finish_with_miss(() => replay.answer(call_for(shape, -1, "new")))
 }
 
 data WrongLinks {}

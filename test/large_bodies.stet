@@ -1,6 +1,7 @@
 // Replays many JSON bodies, and large ones of several shapes, and prints how long each takes.
 
 import cassette { Field, IdSwap, Recording, Replay, Value, exact, json_fields, url_fields }
+import ./timing { Timer }
 
 // Each shape takes a few seconds at most, and far longer if the work grows with the square of its
 // size.
@@ -19,9 +20,6 @@ table Shape | count: Int {
   long_text | 1
   long_url  | 1
 }
-
-data TooSlow { shape: Shape }
-data WrongReply { shape: Shape, number: Int }
 
 const id_paths: List<(Text, Text)> = [("/id", "order"), ("/data/*/order", "order")]
 
@@ -66,7 +64,7 @@ fn request_for(shape: Shape, order: Int) -> Request {
 }
 
 fn run_shape(shape: Shape) {
-  started = Clock.monotonic()
+  timer = Timer.start("{shape}", time_limit)
   var recording = Recording<Request, Text>.new()
   for number in 0..shape.count {
     request = request_for(shape, 1_000_000 + 16 * number)
@@ -76,20 +74,11 @@ fn run_shape(shape: Shape) {
   var replay = Replay.new(recording, request_fields, conversation, swap_ids)
   for number in 0..shape.count {
     request = request_for(shape, 2_000_000 + 16 * number)
-    if replay.answer(request) != request.body { fail WrongReply { shape, number } }
+    timer.check_reply(number, replay.answer(request), request.body)
   }
 
   replay.finish()
-  finished = Clock.monotonic()
-
-  // A miss looks at every entry.
-  _ = replay.answer(request_for(shape, 3_000_000)) catch _ {
-    Console.print("{shape}: {finished - started}, and {Clock.monotonic() - finished} for a miss")
-    if Clock.monotonic() - started > time_limit { fail TooSlow { shape } }
-    return
-  }
-
-  fail WrongReply { shape, number: -1 }
+  timer.finish_with_miss(() => replay.answer(request_for(shape, 3_000_000)))
 }
 
 fn main() {

@@ -1,6 +1,7 @@
 // Searches replies for long identifiers of many lengths, and prints how long each replay takes.
 
 import cassette { Field, IdSwap, Recording, Replay, Value, exact, field, id }
+import ./timing { Timer }
 
 const entry_count = 1_000
 
@@ -12,9 +13,6 @@ type Style = distinct_start | distinct_end | encoded
 
 // A reply has nothing like a token, or the starts of many, or a few whole ones.
 type Content = rows | starts | tokens
-
-data TooSlow { style: Style, content: Content }
-data WrongReply { style: Style, content: Content, number: Int }
 
 fn token_fields(token: Text) -> List<Field> { [field("token", id(token))] }
 fn conversation(_token: Text) -> Value { exact("all") }
@@ -40,7 +38,7 @@ fn reply_for(style: Style, content: Content, number: Int, run: Str) -> Text {
 }
 
 fn run_shape(style: Style, content: Content) {
-  started = Clock.monotonic()
+  timer = Timer.start("{style}, {content}", time_limit)
   var recording = Recording<Text, Text>.new()
   for number in 0..entry_count {
     recording.add(token_for(style, number, "old"), reply_for(style, content, number, "old"))
@@ -48,15 +46,12 @@ fn run_shape(style: Style, content: Content) {
 
   var replay = Replay.new(recording, token_fields, conversation, swap_ids)
   for number in 0..entry_count {
-    if replay.answer(token_for(style, number, "new")) != reply_for(style, content, number, "new") {
-      fail WrongReply { style, content, number }
-    }
-
-    if Clock.monotonic() - started > time_limit { fail TooSlow { style, content } }
+    reply = replay.answer(token_for(style, number, "new"))
+    timer.check_reply(number, reply, reply_for(style, content, number, "new"))
   }
 
   replay.finish()
-  Console.print("{style}, {content}: {Clock.monotonic() - started}")
+  timer.finish()
 }
 
 fn main() {

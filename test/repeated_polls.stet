@@ -1,6 +1,7 @@
 // Repeats a small poll before each sort of large request, and prints how long each replay takes.
 
 import cassette { Field, IdSwap, Recording, Replay, Value, exact, json_fields }
+import ./timing { Timer }
 
 const poll_count = 10_000
 
@@ -12,9 +13,6 @@ const poll = `{"op":"status"}`
 // The first two have many fields, and the second has the poll's among them. The others have one
 // field, as the poll does.
 type Upload = rows | poll_and_rows | long_text | long_name | long_id
-
-data TooSlow { upload: Upload }
-data WrongReply { upload: Upload }
 
 fn body_fields(body: Text, upload: Upload) -> List<Field> {
   json_fields("body", body, ids: if upload is :long_id { [("/op", "")] } else { [] })
@@ -36,21 +34,17 @@ fn body_for(upload: Upload) -> Text {
 }
 
 fn run_polls(upload: Upload) {
-  started = Clock.monotonic()
+  timer = Timer.start("{upload}", time_limit)
   body = body_for(upload)
   var recording = Recording<Text, Text>.new()
   recording.add(poll, "busy", is_repeatable: true)
   recording.add(body, "stored")
 
   var replay = Replay.new(recording, body_fields(_, upload), conversation, swap_ids)
-  for _ in 0..poll_count {
-    if replay.answer(poll) != "busy" { fail WrongReply { upload } }
-    if Clock.monotonic() - started > time_limit { fail TooSlow { upload } }
-  }
-
-  if replay.answer(body) != "stored" { fail WrongReply { upload } }
+  for number in 0..poll_count { timer.check_reply(number, replay.answer(poll), "busy") }
+  timer.check_reply(poll_count, replay.answer(body), "stored")
   replay.finish()
-  Console.print("{upload}: {Clock.monotonic() - started}")
+  timer.finish()
 }
 
 fn main() {

@@ -1,6 +1,7 @@
 // Replays two groups of sessions in both orders, and prints how long each replay takes.
 
 import cassette { Field, IdSwap, Recording, Replay, Value, exact, field, id }
+import ./timing { Timer }
 
 const group_size = 25_000
 
@@ -18,8 +19,6 @@ type Layout = grouped | alternating
 
 data Shape { contrast: Contrast, layout: Layout, order: List<Group> }
 data Call { session: Text, shop: Text, detail: Field }
-data TooSlow { shape: Shape }
-data WrongReply { shape: Shape, group: Group, number: Int }
 
 fn call_fields(call: Call) -> List<Field> { [call.detail, field("shop", id(call.shop))] }
 fn conversation(call: Call) -> Value { id(call.session) }
@@ -51,23 +50,20 @@ fn recording_for(shape: Shape) -> Recording<Call, (Group, Int)> {
 }
 
 fn run_shape(shape: Shape) {
-  started = Clock.monotonic()
+  timer = Timer.start("{shape}", time_limit)
   var replay = Replay.new(recording_for(shape), call_fields, conversation, swap_ids)
   if shape.contrast is not :action { replay.pair("old-buy", "new-buy") }
   if shape.contrast is :known_user { replay.pair("old-browse", "new-browse") }
 
   for group in shape.order {
     for number in 0..group_size {
-      if replay.answer(call_for(shape.contrast, group, number, "new")) != (group, number) {
-        fail WrongReply { shape, group, number }
-      }
-
-      if Clock.monotonic() - started > time_limit { fail TooSlow { shape } }
+      reply = replay.answer(call_for(shape.contrast, group, number, "new"))
+      timer.check_reply(number, reply, (group, number))
     }
   }
 
   replay.finish()
-  Console.print("{shape}: {Clock.monotonic() - started}")
+  timer.finish()
 }
 
 fn main() {
