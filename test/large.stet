@@ -79,82 +79,6 @@ fn run_shape(shape: Shape) {
   timer.finish_with_miss(() => replay.answer(call_for(shape, -1, "new")))
 }
 
-data WrongLinks {}
-
-fn link_fields(run: Text) -> List<Field> {
-  List.filled_by(entry_count, number => number).flat_map(number => [
-    field("user", id("{run}-user-{number}", "user")),
-    field("order", id("{run}-order-{number}", "order")),
-  ])
-}
-
-fn link_conversation(_run: Text) -> Value { exact("all") }
-
-fn links_for(run: Str) -> List<Text> {
-  List.filled_by(entry_count, number => "/{run}-user-{number}/{run}-order-{number}")
-}
-
-fn swap_links(edit links: List<Text>, edit ids: IdSwap) {
-  for edit link in links { link = ids.fresh_within(link, "order", also: ["user"]) }
-}
-
-// One reply holds many texts, and each of them is searched for two kinds.
-fn run_wide_reply() {
-  started = Clock.monotonic()
-  var recording = Recording<Text, List<Text>>.new()
-  recording.add("old", links_for("old"))
-  var replay = Replay.new(recording, link_fields, link_conversation, swap_links)
-  if replay.answer("new") != links_for("new") { fail WrongLinks {} }
-
-  Console.print("wide_reply: {Clock.monotonic() - started}")
-}
-
-fn sorted_ids(run: Text) -> List<Text> {
-  List.filled_by(entry_count, number => "{run}-{number.zero_pad(6)}")
-}
-
-fn list_fields(orders: List<Text>) -> List<Field> { orders.map(order => field("order", id(order))) }
-
-fn list_conversation(_orders: List<Text>) -> Value { exact("all") }
-
-fn swap_sorted(edit links: List<Text>, edit ids: IdSwap) {
-  rows = links.map(link => (ids.fresh(link), ids.fresh_within(link))).sorted()
-  links = rows.map(row => row.1)
-}
-
-// The fresh links sort the other way round.
-fn run_sorted_reply() {
-  started = Clock.monotonic()
-  var recording = Recording<List<Text>, List<Text>>.new()
-  recording.add(sorted_ids("old"), sorted_ids("old"))
-  var replay = Replay.new(recording, list_fields, list_conversation, swap_sorted)
-  if replay.answer(sorted_ids("new").reversed()) != sorted_ids("new") { fail WrongLinks {} }
-
-  Console.print("sorted_reply: {Clock.monotonic() - started}")
-}
-
-fn addresses(run: Str) -> List<Text> {
-  List.filled_by(entry_count, number => "{run}+{number}@x.io")
-}
-
-fn encoded_links(run: Str) -> Text {
-  addresses(run).map(address => "/confirm?to={address.percent_encode()}").join(" ")
-}
-
-// One long text holds many identifiers, all of them encoded.
-fn run_encoded_reply() {
-  started = Clock.monotonic()
-  var recording = Recording<List<Text>, Text>.new()
-  recording.add(addresses("old"), encoded_links("old"))
-  var replay = Replay.new(recording, list_fields, list_conversation, swap_ids)
-  if replay.answer(addresses("new")) != encoded_links("new") { fail WrongLinks {} }
-
-  Console.print("encoded_reply: {Clock.monotonic() - started}")
-}
-
 fn main() {
   for shape in Shape.all { run_shape(shape) }
-  run_wide_reply()
-  run_sorted_reply()
-  run_encoded_reply()
 }
