@@ -35,17 +35,16 @@ pub fn IdMap.recorded_value(self, value: Value) -> Value? {
   value.with_id(try @recorded_for.get(fresh))
 }
 
-pub fn IdMap.add(edit self, take pair: Pair) {
+pub fn IdMap.add(edit self, pair: Pair) {
   proved require @allows(pair)
 
-  claim @has(old pair)
+  claim @has(pair)
   claim every other: Id {
-    other == (old pair).recorded or @fresh_for.get(other) == (old @fresh_for).get(other)
+    other == pair.recorded or @fresh_for.get(other) == (old @fresh_for).get(other)
   }
 
-  Pair { recorded, fresh } = take pair
-  @fresh_for[recorded] = fresh
-  @recorded_for[fresh] = recorded
+  @fresh_for[pair.recorded] = pair.fresh
+  @recorded_for[pair.fresh] = pair.recorded
 }
 
 pub fn IdMap.add_all(edit self, other: IdMap) {

@@ -102,4 +102,4 @@ fn Walk.string_role(self, string: JsonString) -> Role? {
   :searched(string, try json_paths.tag_at(@search_paths, @trail))
 }
 
-fn Walk.id_kind(self) -> Text? { json_paths.tag_at(@id_paths, @trail) }
+fn Walk.id_kind(self) -> Str? { json_paths.tag_at(@id_paths, @trail) }

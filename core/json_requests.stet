@@ -82,13 +82,13 @@ fn Walk.shortened(self, name: Str) -> Text {
 fn Walk.add(edit self, name: Str, take value: Value) { @found.push(field(name, value)) }
 
 // Returns the kind of identifier that belongs at the end of the trail, if any does.
-fn Walk.kind(self) -> Text? { json_paths.tag_at(@id_paths, @trail) }
+fn Walk.kind(self) -> Str? { json_paths.tag_at(@id_paths, @trail) }
 
-fn string_value(string: JsonString, kind: Text?) -> Value {
+fn string_value(string: JsonString, kind: Str?) -> Value {
   text = string.as_text() else return :literal(string.quoted())
   if kind is some(named) { id(text, named) } else { exact(text) }
 }
 
-fn number_value(text: Str, kind: Text?) -> Value {
+fn number_value(text: Str, kind: Str?) -> Value {
   if kind is some(named) { :number_id(Id { text, kind: named }) } else { :literal(text) }
 }

@@ -66,10 +66,10 @@ pub fn Player.play(edit self, request: Summary) -> Size? {
 }
 
 // Pairs two identifiers without using a step. If the recorded one is a key, that claims it.
-pub fn Player.pair(edit self, take pair: Pair) {
+pub fn Player.pair(edit self, pair: Pair) {
   proved require @ids.allows(pair)
 
-  claim is_pairing(old self, self, old pair)
+  claim is_pairing(old self, self, pair)
 
   @ids.add(pair)
 }
