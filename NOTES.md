@@ -47,15 +47,16 @@ None.
 - A malformed path or route panics even if the text is bad input, or an earlier one fits.
 
 ### Searching a text
-- `fresh_within` only finds identifiers that some recorded request has. It never splits a run of
-  ASCII letters and digits, except that an identifier may start right after an escape such as `%2F`,
-  `\n` or `\u003c`. That goes by the text as it's written, and not as it would be decoded. So `a/`
-  isn't found in `a%2Fb`, nor `José` in `Jos%C3%A9e`, though it is in `Josée`.
+- A search never splits a run of ASCII letters and digits, except that an identifier may start right
+  after an escape such as `%2F`, `\n` or `\u003c`. That goes by the text as it's written, and not as
+  it would be decoded. So `a/` isn't found in `a%2Fb`, nor `José` in `Jos%C3%A9e`, though it is in
+  `Josée`.
 - A text doesn't count as holding an identifier that loses an overlap in it.
 
 ### URLs and JSON bodies
 - A route's other segments are percent-decoded as a URL's are, so `%7B` is a plain brace. A route is
-  malformed if it doesn't decode, has a `?` or a `#`, or has braces that aren't around a whole segment.
+  malformed if it doesn't decode, has a `?` or a `#`, or has braces that aren't around a whole
+  segment.
 - In a query, `a` is the same as `a=`, and an empty query is the same as none. If a parameter is
   given two kinds, the first wins.
 - A URL's `#fragment` isn't part of its last segment or parameter. It's a field of its own, which is

@@ -1,10 +1,14 @@
 # cassette
 
-A Stet package for tests that talk to an outside service. Record the requests and replies once, and
-on later runs answer from the recording. Identifiers that your code generates anew are carried into
-the replies, and a request that wasn't recorded is told which entry is closest and how it differs.
+Tests that talk to an outside service are slow and unreliable. With this Stet package, you record
+the requests and replies once, and later runs are answered from that recording. If your code
+generates new identifiers on each run, the replies carry the new ones. A request that wasn't
+recorded is refused, and you're told which recorded one is closest and how it differs.
 
-Add it with `stet add PATH/TO/cassette local/cassette`.
+## Recording and replaying
+Add the package to your project with `stet add PATH/TO/cassette local/cassette`. Then write three
+functions, which say what to compare in a request, which conversation it belongs to, and where a
+reply holds identifiers. This program records one purchase, and replays it with another order id.
 
 ```stet
 import local/cassette { Field, IdSwap, Recording, Replay, Value, exact, field, id }
@@ -41,10 +45,14 @@ fn main() {
   loaded = json.decode<Recording<Request, Reply>>(saved)
   var replay = Replay.new(loaded, request_fields, conversation, swap_ids)
   reply = replay.answer(Request { customer: "ann", order: "k-97", item: "tea" })
-  Console.print(reply.receipt)  // /receipts/k-97.pdf
+  Console.print(reply.receipt)
   replay.finish()  // This fails if an entry is unused or a request was refused.
 }
 ```
+
+It prints:
+
+    /receipts/k-97.pdf
 
 If that request had asked for jam, `answer` would have failed with a `Miss`. Catch it, and
 `Console.print("{miss}")` shows:
@@ -56,68 +64,73 @@ If that request had asked for jam, `answer` would have failed with a `Miss`. Cat
 A miss or a report shows each request's key and first ten fields, and counts the rest. It prints
 every difference.
 
-demo/main.stet puts a recorder and a replay behind a port, so that the code under test is the same
-for both. To try it, run `stet build demo/main.stet -o tmp/demo && tmp/demo`.
-
-## Calls
-| Call | What it does |
-|-|-|
-| `recording.add(request, reply)` | Appends an entry. With `is_repeatable: true`, it keeps answering until its conversation moves on. |
-| `field(name, value)` | Names a part of a request. A name may repeat, as for headers or a path's segments. |
-| `exact(text)` | A value that has to be the same on every run. |
-| `id(text)` | A value that may be new on each run. It can be a conversation key too, as a session's id is. |
-| `url_fields(name, url)` | A field for each of a URL's segments and parameters. See below. |
-| `json_fields(name, body)` | A field for each innermost value of a JSON body. See below. |
-| `ids.fresh(text)` | What a recorded identifier is in this replay. |
-| `ids.fresh_within(text)` | Swaps the identifiers inside a longer text, such as a URL or a body. It would also swap other text that looks like one, so use `fresh` for short ones such as "1". |
-| `ids.fresh_json(body)` | Swaps the identifiers at the paths that you name in a JSON body. See below. |
-| `replay.answer(request)` | Returns the reply, or fails with a `Miss`. Its `closest` has the `differences`, and the entry's `position` in `replay.recording.entries`. |
-| `replay.pair(recorded, fresh)` | Says what a recorded identifier will be, before a request brings it. See below. |
-| `replay.report()` | Lists the `unused` entries and the `misses` so far. |
-| `replay.finish()` | Fails with that report, unless both lists are empty. |
-
-If orders and users are numbered separately, give each a kind, as in `id(text, "order")`, and pass
-the same kind to `fresh`, `fresh_within` and `pair`. If one text holds both, list all its kinds in
-one call:
-
-```stet
-reply.url = ids.fresh_within(reply.url, "order", also: ["user"])
-```
-
-Each call stands alone: what it returns, and which identifiers its text holds, don't depend on other
-calls. Where identifiers overlap in it, the leftmost wins, and then the longest.
-
-`fresh_within` also finds an identifier that's percent-encoded, with every byte but ASCII letters,
-digits and `-._~` written as `%XX` in capitals, and puts the fresh one in the same way. So
-`?to=ann%2B41%40x.io` can become `?to=ann%2B97%40x.io`. Where the same stretch is one identifier as
-it stands and another encoded, the one as it stands wins.
-
-An identifier never starts or ends inside a *percent escape*, which is any `%` with two hex digits
-after it, in either case. It may start right after one. So `size%2041` can hold `41`, but not `2041`.
-
-`swap_ids` runs more than once for a reply, the first time with no identifier changed. It has to
-make the same calls every time: the same texts and kinds, in the same order, with none added or left
-out. So pass each recorded text once, and sort or join afterwards. Otherwise `answer` panics, and
-shows the first call that differs. Stet prints a panic's values in a test or a `--dev` build, and
-leaves them out of other builds. An `IdSwap` can't be copied, so pass it to a helper with `edit`.
-
 Requests and replies can be of any type that owns its data, as long as replies can be copied. Only
 saving a recording as JSON needs them to be `Json`. The package uses no ports, so you store the
 recording yourself. It holds whatever you add, so take passwords and tokens out first. Tasks can
 share a replay through a `shared type`, as in tests/tasks.tests.
 
-Loading and replaying 100,000 small entries takes a second or two. A miss compares the request with
-every entry, which at that size takes about 0.2 s, or 8 s if the request holds a megabyte. A
-repeated poll takes no longer for having a large request after it.
+demo/main.stet puts a recorder and a replay behind a port, so that the code under test is the same
+for both. To try it, run `stet build demo/main.stet -o tmp/demo && tmp/demo`.
 
-A new conversation key is only compared with sessions that open with the same exact fields, earliest
-first. Groups of sessions are as fast in any order, if those fields or one known identifier tell them
-apart. It's slow if thousands of earlier sessions can't take the key for some other reason, as when
-it takes both a tenant's identifier and a shop's to tell a group. A paired key needs no such search.
+## How a replay works
+A recording is a list of *entries*, each of which is a request and its reply. An entry answers once,
+unless you mark it as repeatable. Then it keeps answering until its conversation moves on.
 
-Searching 1,000 replies of 5 KB takes under a second, whatever the identifiers' lengths. From each
-place where one could start, a search reads on for as long as the text agrees with one. So it's slow
-if that goes on for hundreds of bytes almost everywhere, as when both are long runs of `-`.
+Requests that have the same key form a *conversation*, and have to arrive in their recorded order.
+Separate conversations may interleave. If the key is an identifier, as a session's is, a new one
+gets the earliest conversation that it matches and that no other key has claimed.
+
+An *identifier* is a value that may be different on each run. When a request brings a *fresh* one in
+the place of a recorded one, the two become *partners* for the rest of the replay. Replies then
+carry the fresh one, and requests have to use it. No identifier has two partners. If orders and
+users are numbered separately, give each a *kind*, as in `id(text, "order")`, and pass the same kind
+to `fresh`, `fresh_within` and `pair`.
+
+If a reply holds an identifier that has no partner yet, it goes out as recorded and becomes its own
+partner. That can't be done if it's already the fresh one of another, since the two would look
+alike. This is called a *clash*, and the request is refused.
+
+## Calls
+| Call | What it does |
+|-|-|
+| `recording.add(request, reply)` | Appends an entry. Pass `is_repeatable: true` to let it answer again. |
+| `field(name, value)` | Names a part of a request. A name may repeat, as for headers or a path's segments. |
+| `exact(text)` | Makes a value that has to be the same on every run. |
+| `id(text)` | Makes an identifier, for a field or a conversation key. |
+| `url_fields(name, url)` | Makes a field for each of a URL's segments and parameters. |
+| `json_fields(name, body)` | Makes a field for each innermost value of a JSON body. |
+| `Replay.new(recording, fields_of, conversation_of, swap_ids)` | Starts a replay with your three functions. |
+| `ids.fresh(text)` | Returns what a recorded identifier is in this replay. |
+| `ids.fresh_within(text)` | Swaps the identifiers inside a longer text, such as a URL or a body. |
+| `ids.fresh_json(body)` | Swaps the identifiers at the paths that you name in a JSON body. |
+| `replay.answer(request)` | Returns the reply, or fails with a `Miss`. Its `closest` has the `differences`, and the entry's `position` in `replay.recording.entries`. |
+| `replay.pair(recorded, fresh)` | Says what a recorded identifier will be, before a request brings it. |
+| `replay.report()` | Lists the `unused` entries and the `misses` so far. |
+| `replay.finish()` | Fails with that report, unless both lists are empty. |
+
+## Putting fresh identifiers in a reply
+Your `swap_ids` runs more than once for a reply, the first time with no identifier changed. It has
+to make the same calls every time: the same texts and kinds, in the same order, with none added or
+left out. So pass each recorded text once, and sort or join afterwards. Otherwise `answer` panics,
+and shows the first call that differs. Stet prints a panic's values in a test or a `--dev` build,
+and leaves them out of other builds. An `IdSwap` can't be copied, so pass it to a helper with `edit`.
+
+Each call stands alone: what it returns, and which identifiers its text holds, don't depend on other
+calls.
+
+### Searching a text
+`fresh_within` searches a text for the identifiers that the recorded requests have. It would also
+swap other text that looks like one, so use `fresh` for short ones such as "1". If a text holds
+several kinds, list them all in one call, as in `ids.fresh_within(url, "order", also: ["user"])`.
+
+- Where identifiers overlap, the leftmost wins, and then the longest.
+- It also finds an identifier that's percent-encoded, with every byte but ASCII letters, digits and
+  `-._~` written as `%XX` in capitals, and puts the fresh one in the same way. So
+  `?to=ann%2B41%40x.io` can become `?to=ann%2B97%40x.io`. Where the same stretch is one identifier
+  as it stands and another encoded, the one as it stands wins.
+- An identifier never starts or ends inside a *percent escape*, which is any `%` with two hex digits
+  after it, in either case. It may start right after one. So `size%2041` can hold `41`, but not
+  `2041`. NOTES.md says what else may come beside one.
 
 ## Saying what an identifier will be
 A replay learns a fresh identifier when a request brings it. If your test knows it sooner, call
@@ -140,13 +153,19 @@ It can fail with a `PairError`, and then changes nothing, so you can catch that 
 | `:not_recorded` | No recorded request has that identifier under that kind, as its key or in a field. One that's only in a reply, or that you left out of the fields, doesn't count. |
 | `:conflict(pair)` | Either identifier already has another partner, as `pair` shows. One that a reply has sent as recorded is its own partner. |
 
-Printed, it reads:
+Printed, a `PairError` reads:
 
     can't pair recorded order id "k2" with order id "z9": no recorded request has order id "k2"
 
 ## URLs and JSON bodies
+If your requests are HTTP, the package can take their URLs and bodies apart for you, and swap the
+identifiers in a JSON reply. In this program, user `u1` has become `u2` and order `1` has become `7`.
+The times are left out, and the body's members come in another order.
+
 ```stet
-import local/cassette { Field, IdSwap, exact, field, json_fields, url_fields }
+import local/cassette {
+  Field, IdSwap, Recording, Replay, Value, exact, field, json_fields, url_fields,
+}
 
 data Request { method: Text, url: Text, body: Text }
 
@@ -163,16 +182,31 @@ fn request_fields(request: Request) -> List<Field> {
   url + body + [field("method", exact(request.method))]
 }
 
+// One key for every request makes them all one conversation.
+fn conversation(_request: Request) -> Value { exact("all") }
+
 fn swap_ids(edit reply: Text, edit ids: IdSwap) {
   reply = ids.fresh_json(reply, ids: [("/id", "order")], search: [("/self", ["order", "user"])])
 }
+
+fn post(url: Str, body: Str) -> Request { Request { method: "POST", url, body } }
+
+fn main() {
+  var recording = Recording<Request, Text>.new()
+  recording.add(
+    post("/users/u1/orders?ts=5", `{"id":1,"lines":[{"qty":1,"at":"09:00"}]}`),
+    `{"id":1,"price":1.50,"self":"/users/u1/orders/1"}`,
+  )
+
+  var replay = Replay.new(recording, request_fields, conversation, swap_ids)
+  Console.print(replay.answer(post("/users/u2/orders", `{"lines":[{"qty":1}],"id":7}`)))
+  replay.finish()
+}
 ```
 
-|  | Recorded | Replayed |
-|-|-|-|
-| URL | `/users/u1/orders?ts=5` | `/users/u2/orders` |
-| Body | `{"id":1,"lines":[{"qty":1,"at":"09:00"}]}` | `{"lines":[{"qty":1}],"id":7}` |
-| Reply | `{"id":1,"price":1.50,"self":"/users/u1/orders/1"}` | `{"id":7,"price":1.50,"self":"/users/u2/orders/7"}` |
+It prints:
+
+    {"id":7,"price":1.50,"self":"/users/u2/orders/7"}
 
 With another quantity, the miss would say `body.lines[0].qty: recorded 1, got 2`. A URL's fields
 have names such as `url/2` and `url?after`. Give each URL and body of a request its own name, or
@@ -209,34 +243,88 @@ the first listed wins. A malformed path or route panics, and says what's wrong.
 - The reply holds just the identifiers found this way. As with the other calls, `swap_ids` has to
   pass the same bodies and paths every time.
 
-Replaying 10,000 bodies of 50 values, or one of a megabyte, takes a second or two. A miss for a body
-of that size takes 10 ms or more for each entry of the recording.
+## Speed
+Loading and replaying 100,000 small entries takes a second or two, and so do 10,000 JSON bodies of
+50 values, or one of a megabyte. A repeated poll takes no longer for having a large request after it.
+Searching 1,000 replies of 5 KB takes under a second, whatever the identifiers' lengths.
+
+A new conversation key is only compared with sessions that open with the same exact fields, earliest
+first. Groups of sessions are as fast in any order, if those fields or one known identifier tell them
+apart. The slow cases are among the [limits](#time-and-memory).
 
 ## Limits
+### Requests and sessions
 - A URL that doesn't decode, because of an escape that's malformed or isn't UTF-8, is compared whole
   and exactly, as one field named like `url (whole)`.
-- So is a body that isn't JSON, repeats a member's name or nests over 100 deep. In a reply,
-  `fresh_json` leaves such a body as recorded, and finds no identifiers in it.
-- A body that starts with a byte-order mark isn't JSON, so it's treated that way too.
-- A path can't single out a member named `*`.
+- So is a body that isn't JSON, starts with a byte-order mark, repeats a member's name or nests over
+  100 deep. Strip a byte-order mark before you pass the body in.
 - An identifier that a reply sends first can't be fresh later. It goes out as recorded, so a request
   that then brings a new one in its place is refused, even in another conversation. To avoid that,
   [`pair`](#saying-what-an-identifier-will-be) it before that reply.
 - Sessions that open alike have to open in their recorded order, since the first reply goes out
-  before anything tells them apart. To avoid that, have them differ in a field of the first request,
-  or [`pair`](#saying-what-an-identifier-will-be) their keys before they open.
-- One text can't tell user 7 from order 7. The first kind listed that changes it wins, so take such
-  a text apart, and pass each part under its own kind.
+  before anything tells them apart. Even then, a session whose reply would clash silently gets the
+  next one's conversation, and only a later session is refused. To avoid both, have them differ in a
+  field of the first request, or `pair` their keys before they open.
+- A client can make up an identifier that the service should have given it. If a purchase comes
+  before its login with a session of its own, it's answered, the login returns that session, and
+  `finish` succeeds. To refuse it, pair the recorded session with itself at the start.
+- If a JSON number's fresh identifier isn't a number, a reply sends it as a string, and a request
+  that was recorded with the number then refuses that string. So pair a number with a number.
+
+### Swapping identifiers
+These give you a wrong reply with no failure, or get a later request refused.
+- `fresh` leaves a text as it is if you give it a kind that no request has, so a misspelled or
+  forgotten kind goes unnoticed. Keep each kind in a constant.
+- An identifier that's only in replies can go out two ways, if it has another inside it. When `k1` is
+  `z9`, `fresh` leaves `k1-a` alone, but a search makes it `z9-a`. Pass it to the same call
+  everywhere.
+- One text can't tell user 7 from order 7. The first kind listed that changes it wins. The text also
+  counts as holding both, so one that has no partner yet can't be fresh later. Take such a text
+  apart, and pass each part under its own kind.
 - If a recorded identifier needs no encoding, its fresh one goes in as it is, even in a URL where it
   would need encoding.
 - No other spelling is found, such as `a%2fb` or `a%252Fb` for `a/b`, or `a+b` for `a b`. Nor is an
   identifier after a double escape, as in `%252Fk-41`. Those go out as recorded.
 - A search takes whatever looks like a percent escape for one, so `ab12` isn't found in `%ab12%`.
-- A backslash escape can be split: `n1` is found in `\n1`. So JSON is better swapped by its paths,
-  with `fresh_json`.
+- A search doesn't read or write JSON's escapes. It finds `n1` in `\n1`, misses `José` in
+  `Jos\u00e9`, and puts `dom\user` in unescaped. So swap JSON by its paths, with `fresh_json`. If
+  there's more JSON inside a string, decode that string and pass it to `fresh_json` by itself.
+- `fresh_json` doesn't swap a member's name, as in `{"orders":{"k1":{}}}`. Search such a body with
+  `fresh_within` instead.
+- `fresh_json` finds nothing in a body that would be compared whole, as one with a byte-order mark or
+  a repeated name is, so it goes out as recorded. `fresh_within` can still search it.
+- A path that ends at an array swaps nothing, so write `/ids/*` and not `/ids`. A path can't single
+  out a member named `*`.
+- A `search` path with an empty list of kinds swaps nothing. For identifiers that have no kind, write
+  `search: [("/self", [""])]`.
+
+### When a test fails
+- A test that fails at `finish` prints the raw report, unused entries first, and may cut it off
+  before the miss that explains them. To see the miss, put `expect replay.report().misses == []`
+  before `finish`.
+- If tasks share a replay through a `shared type`, the panic for a faulty `swap_ids` ends the whole
+  program, even inside `tasks.isolated`. So try a new `swap_ids` in a test without tasks first.
+
+### Time and memory
+- A miss compares the request with every entry. With 100,000 small ones, that takes about 0.2 s, or
+  8 s if the request holds a megabyte. A JSON body of that size takes 10 ms or more for each entry,
+  and took 17 s against 1,000. Keep recordings short, or leave the bulk of such a body out.
+- One skipped request makes the rest of its conversation miss, so the time grows with the square if
+  the test carries on. With bodies of 50 values, 1,000 entries took 12 s. Stop at the first miss.
+- The report keeps each miss with its closest entry's fields, so a client that retries can fill the
+  memory. 100 misses of a recorded body of a megabyte used 4 GB. Don't retry after a `Miss`.
+- Every route and path slows each request, even if the first one fits. 100,000 small entries took
+  33 s with 500 routes, and 20 s with 100 paths. Pass just those that could apply to the request.
+- Opening a session is slow if thousands of earlier ones have the same exact fields but can't take
+  its key, as when it takes both a tenant's identifier and a shop's to tell a group. A paired key
+  needs no such search.
+- From each place where an identifier could start, a search reads on for as long as the text agrees
+  with one. So it's slow if that goes on for hundreds of bytes almost everywhere, as when both are
+  long runs of `-`.
 
 ## What's proved
-These are proved of the calls that you make, from `Replay.new` through `pair` and `answer` to `finish`.
+These rules are proved of the calls that you make, from `Replay.new` through `pair` and `answer` to
+`finish`. So they hold for requests that no test has tried, as far as the next section says.
 - A request, recorded or new, is compared by just the key and the fields that your functions return
   for it. `id` keeps its text and its kind, unless the text is empty.
 - No entry answers twice unless it's repeatable.
@@ -245,15 +333,13 @@ These are proved of the calls that you make, from `Replay.new` through `pair` an
   same kinds. An identifier that's a JSON number only matches another number.
 - If several entries could answer, an unused one goes before a repeat, and then the earliest.
 - A recorded identifier is paired with one fresh one for the whole replay, and no two share one.
-  Each of the two is the other's *partner*.
 - An answer pairs no identifiers but those of its request, and those that were found in its recorded
   reply. A new one that only the reply holds is paired with itself.
 - `pair` succeeds just when neither text is empty, a recorded request has that identifier under that
   kind, and neither identifier has another partner. It then pairs those two and no others, uses no
   entry and adds nothing to the report. If it fails, it changes nothing, and its `reason` is true.
-- A request is refused only if no entry could answer it under those rules, or answering would send
-  out a recorded identifier that's already another's fresh one, which is a *clash*. A refusal uses
-  no entry, pairs no identifiers, and is added to the report.
+- A request is refused only if no entry could answer it under those rules, or its reply would clash.
+  A refusal uses no entry, pairs no identifiers, and is added to the report.
 - Each difference that a miss lists is real, and each field or key that differs is listed once.
   If a request contradicts itself, as with two fresh identifiers for one recorded one, then one is
   taken as right and the other is listed.
@@ -288,17 +374,29 @@ These are proved of the calls that you make, from `Replay.new` through `pair` an
   hide each other, as when swapped texts are sorted back into the recorded order and passed again.
 
 ## What's only tested
-- Fetching the chosen entry's reply, and putting the fresh identifiers in it. Whole replays, with
-  two kinds of identifier and calls of `pair`, are compared with a slow model on generated
-  recordings.
-- What `fresh_within` finds and returns, for several kinds and for encoded identifiers. It's
-  compared with slow readings of generated texts.
-- When two URLs or two JSON bodies match, which is compared with slow models on generated ones.
-- That `fresh_json` returns JSON, changes it only at your paths, and finds just the identifiers
-  there. It's compared byte for byte with a slow model on generated bodies. What counts as JSON is
-  compared with Stet's `json` module.
-- That `answer` panics just when the calls differ, which is compared with a slow model on generated
-  `swap_ids` functions, and what the panic shows.
-- The order of a miss's differences and of the unused entries, and the wording of misses, reports
-  and a `PairError`.
-- Saving as JSON, and tasks that share a replay.
+- Fetching the chosen entry's reply and putting the fresh identifiers in it are tested on generated
+  recordings. Whole replays, with two kinds of identifier and calls of `pair`, are compared with a
+  slow model.
+- What `fresh_within` finds and returns is compared with slow readings of generated texts, for
+  several kinds and for encoded identifiers.
+- Whether two URLs or two JSON bodies match is compared with slow models on generated ones.
+- `fresh_json` is compared byte for byte with a slow model on generated bodies, to check that it
+  returns JSON, changes it only at your paths, and finds just the identifiers there. What counts as
+  JSON is compared with Stet's `json` module.
+- A slow model of generated `swap_ids` functions checks that `answer` panics just when the calls
+  differ, and a script checks what the panic shows.
+- Plain tests check the order of a miss's differences and of the unused entries, and the wording of
+  misses, reports and a `PairError`. They also cover saving as JSON, and tasks that share a replay.
+- Speed is checked by timing large replays against generous limits.
+
+## Working on the package
+| Where | What's there |
+|-|-|
+| cassette.stet | Everything that a user can import. |
+| core/ | The private modules. Each one's own tests are beside it. |
+| proved.stet | The claims about a whole replay. Other claims are on their functions and types. |
+| cassette.tests, tests/ | Tests that use the package as a user does, which `stet test` runs in a sandbox with a simulated clock. The slow models are here, and tests/helpers.tests has what they share. |
+| test/ | Scripts for what only a built program shows, such as how long it takes and what it prints. They only run with `stet test --scripts`. The timed ones share test/timing.stet. |
+| NOTES.md | The rules that always have to hold, and the small ones that this page leaves out. |
+
+A change has to pass `stet prove --thorough`, and then `stet test --thorough --scripts`.
